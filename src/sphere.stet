@@ -1,0 +1,44 @@
+// Points on the sphere, and the pole rotation that carries them between coordinate systems.
+import vectors { Vec3, vec3 }
+import extra/space { Mat3 }
+
+// How far, in degrees of arc, a point may be from where it began after a rotation and its inverse.
+pub const tolerance = 1e-9
+
+// Both are in degrees.
+pub data Point { longitude: F64, latitude: F64 }
+
+fn Point.unit_vector(self) -> Vec3<F64> {
+  east = space.direction_from_degrees(@longitude)
+  north = space.direction_from_degrees(@latitude)
+  vec3(north.x * east.x, north.x * east.y, north.y)
+}
+
+fn point_toward(vector: Vec3<F64>) -> Point {
+  // The arcsine of z would lose half of its digits near a pole, and so miss the tolerance.
+  latitude = vector.z.atan2(vector.xy().length())
+  Point { longitude: vector.y.atan2(vector.x).to_degrees(), latitude: latitude.to_degrees() }
+}
+
+pub type Rotation { matrix: Mat3<F64> }
+
+// Returns the rotation from rotated coordinates to geographic ones. `pole` is where the rotated
+// north pole is. As in the CF conventions, the true north pole has a rotated longitude of 0.
+pub fn Rotation.to_geographic(pole: Point) -> Rotation {
+  tilt = turn_about(vec3(0.0, 1.0, 0.0), pole.latitude - 90.0)
+  spin = turn_about(vec3(0.0, 0.0, 1.0), pole.longitude + 180.0)
+  Rotation { matrix: spin.times(tilt) }
+}
+
+// A matrix is exact at every quarter turn, which a quaternion isn't.
+fn turn_about(axis: Vec3<F64>, degrees: F64) -> Mat3<F64> {
+  Mat3.from_axis_cos_sin(axis, space.direction_from_degrees(degrees))
+    else panic("a coordinate axis has a direction")
+}
+
+pub fn Rotation.inverse(self) -> Rotation { Rotation { matrix: @matrix.transpose() } }
+
+// The result's longitude is from -180 to 180.
+pub fn Rotation.apply(self, point: Point) -> Point {
+  point_toward(@matrix.apply(point.unit_vector()))
+}
