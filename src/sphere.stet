@@ -20,7 +20,25 @@ fn point_toward(vector: Vec3<F64>) -> Point {
   Point { longitude: vector.y.atan2(vector.x).to_degrees(), latitude: latitude.to_degrees() }
 }
 
-pub type Rotation { matrix: Mat3<F64> }
+pub type Rotation { matrix: Mat3<F64> } where is_orthonormal(matrix)
+
+fn is_orthonormal(matrix: Mat3<F64>) -> Bool {
+  is_unit(matrix.x)
+    and is_unit(matrix.y)
+    and is_unit(matrix.z)
+    and matrix.x.dot(matrix.y).abs() <= 1e-14
+    and matrix.x.dot(matrix.z).abs() <= 1e-14
+    and matrix.y.dot(matrix.z).abs() <= 1e-14
+}
+
+// The proof about rounding needs a range for each component, as well as the length.
+fn is_unit(vector: Vec3<F64>) -> Bool {
+  is_within(vector, 1.001) and (vector.dot(vector) - 1.0).abs() <= 1e-14
+}
+
+fn is_within(vector: Vec3<F64>, limit: F64) -> Bool {
+  vector.x.abs() <= limit and vector.y.abs() <= limit and vector.z.abs() <= limit
+}
 
 // Returns the rotation from rotated coordinates to geographic ones. `pole` is where the rotated
 // north pole is. As in the CF conventions, the true north pole has a rotated longitude of 0.
@@ -41,4 +59,12 @@ pub fn Rotation.inverse(self) -> Rotation { Rotation { matrix: @matrix.transpose
 // The result's longitude is from -180 to 180.
 pub fn Rotation.apply(self, point: Point) -> Point {
   point_toward(@matrix.apply(point.unit_vector()))
+}
+
+// Rounding in the two matrix products moves a direction by at most 1e-12 along each axis. That's
+// under 1e-10 degrees, which leaves most of the tolerance for converting to and from angles.
+pub proof fn inverse_undoes_rotation(rotation: Rotation, vector: Vec3<F64>) {
+  require is_within(vector, 1.001)
+
+  claim is_within(rotation.inverse().matrix.apply(rotation.matrix.apply(vector)) - vector, 1e-12)
 }
