@@ -1,0 +1,126 @@
+// A regular grid of longitudes and latitudes, and where a point falls among its cells.
+import ./sphere { Point }
+
+// At a billion cells each way, every offset in a raster file still fits in an Int.
+pub type Count = Int where 1 <= it <= 1_000_000_000, "must be from 1 to 1,000,000,000"
+pub type Index = Int where 0 <= it < 1_000_000_000
+
+// Positions are rounded to ticks, which are as fine as a 32-bit float's digits. That drops the
+// rotation's rounding noise, so a point on a cell's center needs none of that cell's neighbors.
+pub const ticks_per_cell = 1 << 24
+const half_cell = ticks_per_cell / 2
+
+// A step such as 1/3 is never exact, so a grid may miss 360 or 90 degrees by this much of a cell.
+const slack = 0.01
+
+// `first` is the center of the first cell, and `step` leads from one center to the next.
+pub type Grid {
+  pub readonly width: Count,
+  pub readonly height: Count,
+  pub readonly first: Point,
+  pub readonly step: Point,
+}
+
+pub table Problem | message: LogLine {
+  first_longitude | "the first longitude must be from -360 to 360"
+  longitude_step  | "the longitude step must be above 0 and at most 360"
+  latitude_step   | "the latitude step must be from -180 to 180, and not 0"
+  past_pole       | "every row's latitude must be from -90 to 90"
+}
+
+pub fn Grid.new(width: Count, height: Count, first: Point, step: Point) -> Grid {
+  // Each of these tests also refuses a NaN.
+  if not (first.longitude.abs() <= 360.0) { fail Problem.first_longitude }
+  if not (0.0 < step.longitude <= 360.0) { fail Problem.longitude_step }
+  if not (0.0 < step.latitude.abs() <= 180.0) { fail Problem.latitude_step }
+
+  grid = Grid { width, height, first, step }
+  limit = 90.0 + slack * step.latitude.abs()
+  last = grid.center(0, height - 1)
+  if not (first.latitude.abs() <= limit and last.latitude.abs() <= limit) { fail Problem.past_pole }
+
+  grid
+}
+
+pub fn Grid.center(self, column: Int, row: Int) -> Point {
+  Point {
+    longitude: @first.longitude + F64(column) * @step.longitude,
+    latitude: @first.latitude + F64(row) * @step.latitude,
+  }
+}
+
+pub type Ticks = Int where 0 <= it < ticks_per_cell
+
+// A place along one axis, which is `ticks` past the center of `before`, on the way to `after`.
+// On a center, both are the same cell, so a span only names cells that are needed.
+pub data Span { before: Index, after: Index, ticks: Ticks }
+
+pub data Position { columns: Span, rows: Span }
+
+pub fn wrap_column(column: Int, width: Count) -> Index {
+  claim 0 <= result <= width - 1
+  claim (column - result) % width == 0  // It's the same column, a whole number of turns away.
+  claim never panics
+
+  column.floor_mod(width)
+}
+
+// Returns none if the point is in no cell. A point in the outer half of an edge cell is moved in to
+// that cell's center line, since there's nothing beyond it to blend with.
+pub fn Grid.locate(self, point: Point) -> Position? {
+  claim if result is some(position) {
+    position.columns.before < @width
+      and position.columns.after < @width
+      and position.rows.before < @height
+      and position.rows.after < @height
+  }
+
+  // Every longitude meets at a pole, and the one that a rotation gives there is only noise.
+  is_pole = point.latitude.abs() >= 90.0 - sphere.tolerance
+  columns = try @locate_column(if is_pole { @first.longitude } else { point.longitude })
+  Position { columns, rows: try @locate_row(point.latitude) }
+}
+
+fn Grid.locate_row(self, latitude: F64) -> Span? {
+  ticks = try to_ticks((latitude - @first.latitude) / @step.latitude)
+  last = (@height - 1) * ticks_per_cell
+  if ticks < -half_cell or ticks > last + half_cell { return none }
+
+  inside = ticks.clamp(0, last)
+  Span {
+    before: inside / ticks_per_cell,
+    after: inside.ceil_div(ticks_per_cell),
+    ticks: inside % ticks_per_cell,
+  }
+}
+
+fn Grid.locate_column(self, longitude: F64) -> Span? {
+  ticks = try @ticks_east((longitude - @first.longitude).floor_mod(360.0))
+  Span {
+    before: wrap_column(ticks.floor_div(ticks_per_cell), @width),
+    after: wrap_column(ticks.ceil_div(ticks_per_cell), @width),
+    ticks: ticks.floor_mod(ticks_per_cell),
+  }
+}
+
+// Converts degrees east of the first column, from 0 to 360, to ticks.
+fn Grid.ticks_east(self, degrees: F64) -> Int? {
+  last_column = F64(@width - 1)
+  extent = last_column * @step.longitude
+  if degrees <= extent { return to_ticks(degrees / @step.longitude) }
+
+  // The point is in the gap that leads east from the last column around to the first.
+  gap = 360.0 - extent
+  is_global = gap <= (1.0 + slack) * @step.longitude
+  if is_global { return to_ticks(last_column + (degrees - extent) / gap) }
+  if @is_within_half_a_column(degrees - extent) { return (@width - 1) * ticks_per_cell }
+  if @is_within_half_a_column(360.0 - degrees) { return 0 }
+  none
+}
+
+fn Grid.is_within_half_a_column(self, degrees: F64) -> Bool {
+  to_ticks(degrees / @step.longitude) is some(ticks) and ticks <= half_cell
+}
+
+// Returns none for a distance that overflows, which is far outside any grid.
+fn to_ticks(cells: F64) -> Int? { (cells * F64(ticks_per_cell)).round().to_int() }

@@ -1,0 +1,86 @@
+fn at(longitude: F64, latitude: F64) -> Point { Point { longitude, latitude } }
+
+fn on(cell: Index) -> Span { Span { before: cell, after: cell, ticks: 0 } }
+
+fn halfway(before: Index, after: Index) -> Span { Span { before, after, ticks: 1 << 23 } }
+
+fn Grid.columns_at(self, longitude: F64) -> Span? {
+  @locate(at(longitude, @first.latitude))?.columns
+}
+
+fn Grid.rows_at(self, latitude: F64) -> Span? { @locate(at(@first.longitude, latitude))?.rows }
+
+expect wrap_column(-1, 360) == 359
+expect wrap_column(360, 360) == 0
+expect wrap_column(Int.min_value(), 1) == 0
+
+test "a global grid has no seam, wherever it begins" {
+  from_dateline = Grid(36, 1, at(-175.0, 0.0), at(10.0, 10.0))
+  expect from_dateline.columns_at(each(-180.0, 180.0)) == halfway(35, 0)
+
+  from_greenwich = Grid(36, 1, at(0.0, 0.0), at(10.0, 10.0))
+  expect from_greenwich.columns_at(-5.0) == halfway(35, 0)
+  expect from_greenwich.columns_at(-180.0) == on(18)
+  expect from_greenwich.columns_at(-1e-13) == on(0)
+}
+
+test "a global grid may have an inexact step, or repeat its first column" {
+  inexact = Grid(1080, 1, at(0.0, 0.0), at(0.333333, 1.0))
+  expect inexact.columns_at(-0.1) is some(Span { before: 1079, after: 0, .. })
+  expect Grid(37, 1, at(0.0, 0.0), at(10.0, 1.0)).columns_at(-5.0) == halfway(35, 36)
+  expect Grid(1, 1, at(0.0, 0.0), at(360.0, 1.0)).columns_at(180.0) == halfway(0, 0)
+}
+
+test "a regional grid may cross the dateline, and ends half a cell past its outer centers" {
+  pacific = Grid(3, 1, at(170.0, 0.0), at(10.0, 10.0))
+  expect pacific.columns_at(-175.0) == halfway(1, 2)
+  expect pacific.columns_at(165.0) == on(0)
+  expect pacific.columns_at(-165.0) == on(2)
+  expect pacific.columns_at(each(164.99, -164.99, 0.0)) is none
+}
+
+test "a grid that's one column short of global keeps its gap" {
+  expect Grid(35, 1, at(0.0, 0.0), at(10.0, 10.0)).columns_at(-10.0) is none
+}
+
+test "rows may run from north to south, and never wrap" {
+  grid = Grid(1, 3, at(0.0, 60.0), at(10.0, -10.0))
+  expect grid.rows_at(45.0) == halfway(1, 2)
+  expect grid.rows_at(65.0) == on(0)
+  expect grid.rows_at(35.0) == on(2)
+  expect grid.rows_at(each(65.01, 34.99, -90.0)) is none
+}
+
+test "a regional grid that reaches a pole has it at every longitude" {
+  grid = Grid(3, 3, at(10.0, 70.0), at(10.0, 10.0))
+  expect grid.locate(at(each(-120.0, 0.0, 25.0), 90.0)) == Position { columns: on(0), rows: on(2) }
+}
+
+test "each center is found in its own cell, despite rounding" {
+  grid = Grid(3600, 1799, at(-179.95, -89.9), at(0.1, 0.1))
+  for column in 0..3600 {
+    row = column % 1799
+    expect grid.locate(grid.center(column, row)) == Position { columns: on(column), rows: on(row) }
+  }
+}
+
+test "a grid that isn't on the sphere is refused" {
+  origin = at(0.0, 0.0)
+  expect Grid(1, 1, at(each(361.0, F64.nan()), 0.0), at(1.0, 1.0)) fails :first_longitude
+  expect Grid(1, 1, origin, at(each(0.0, -1.0, 361.0, F64.nan()), 1.0)) fails :longitude_step
+  expect Grid(1, 1, origin, at(1.0, each(0.0, F64.infinity(), F64.nan()))) fails :latitude_step
+  expect Grid(1, 92, origin, at(1.0, each(1.0, -1.0))) fails :past_pole
+  expect Grid(1, 1, at(0.0, each(91.0, F64.nan())), at(1.0, 1.0)) fails :past_pole
+  expect Grid(1, 1801, at(0.0, -90.0), at(1.0, F64(F32(0.1)))).height == 1801
+}
+
+test "no grid or point makes a search panic" (
+  width: Count,
+  height: Count,
+  first: Point,
+  step: Point,
+  point: Point,
+) {
+  grid = Grid(width, height, first, step) catch _ { return }
+  _ = grid.locate(point)
+}
