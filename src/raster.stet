@@ -1,0 +1,88 @@
+// The raster file's layout, which README.md sets out: a header, and then the cells row by row.
+import cursor
+import ./grid { Count, Grid }
+import ./sphere { Point }
+
+const signature = "OBLIQUE1"
+pub const header_size = 52
+pub const cell_size = 4
+
+// `marker` is the value that stands for a missing cell.
+pub data Header { grid: Grid, marker: F32 }
+
+pub type Invalid =
+  | not_a_raster
+  | short_header
+  | bad_count
+  | bad_grid(grid.Problem)
+  | wrong_size(expected: Int, found: Int)
+
+pub Invalid is Shown {
+  fn text(self) -> LogLine {
+    match self {
+      :not_a_raster => "it isn't a raster, since it doesn't begin with OBLIQUE1"
+      :short_header => "it ends inside its header"
+      :bad_count => "its width and height must be from 1 to 1,000,000,000"
+      :bad_grid(problem) => problem.message
+      :wrong_size(expected, found) => "its header calls for {expected} bytes, but it has {found}"
+    }
+  }
+}
+
+pub fn Header.row_size(self) -> Int { @grid.width * cell_size }
+
+pub fn Header.row_offset(self, row: Int) -> Int { header_size + row * @row_size() }
+
+pub fn Header.encode(self) -> List<u8> {
+  var bytes = copy signature.bytes
+  bytes.put_le32(u32(@grid.width))
+  bytes.put_le32(u32(@grid.height))
+  for point in [@grid.first, @grid.step] {
+    bytes.put_le64(point.longitude.bits())
+    bytes.put_le64(point.latitude.bits())
+  }
+
+  bytes.put_le32(@marker.bits())
+  bytes
+}
+
+// Reads the header from the start of a file, and checks it against the size of the whole file.
+pub fn Header.decode(start: [u8], file_size: Int) -> Header {
+  var fields = cursor.new(start.strip_prefix(signature) else fail Invalid.not_a_raster)
+  header = read_fields(edit fields) catch cursor.Error(_) { fail Invalid.short_header }
+  expected = header.row_offset(header.grid.height)
+  if file_size != expected { fail Invalid.wrong_size(expected, file_size) }
+  header
+}
+
+fn read_fields(edit fields: cursor.Cursor) -> Header {
+  width = Count.of(Int(fields.le32())) else fail Invalid.bad_count
+  height = Count.of(Int(fields.le32())) else fail Invalid.bad_count
+  first = read_point(edit fields)
+  step = read_point(edit fields)
+  Header {
+    grid: Grid(width, height, first, step) catch problem { fail Invalid.bad_grid(problem) },
+    marker: F32.from_bits(fields.le32()),
+  }
+}
+
+fn read_point(edit fields: cursor.Cursor) -> Point {
+  Point { longitude: F64.from_bits(fields.le64()), latitude: F64.from_bits(fields.le64()) }
+}
+
+// Returns none for a missing cell. A NaN or an infinity counts as one, since it would spoil a
+// blend.
+pub fn decode_cell(bits: u32, marker: F32) -> F32? {
+  claim (result is none) == (F32.from_bits(bits) == marker or not F32.from_bits(bits).is_finite())
+  claim if result is some(value) { identical(value, F32.from_bits(bits)) }
+
+  value = F32.from_bits(bits)
+  if value.is_finite() and value != marker { value } else { none }
+}
+
+pub fn encode_cell(cell: F32?, marker: F32) -> u32 {
+  value = cell else return marker.bits()
+
+  // A blend of -1 and 1 can land on a marker of 0, and mustn't be read back as missing.
+  if value == marker { value.nextafter(F32.infinity()).bits() } else { value.bits() }
+}
