@@ -1,0 +1,60 @@
+import system { FakeDisk }
+import ./grid { Grid }
+import ./sphere { Point }
+
+with Fs, Disk, FileInfo, FileControl = FakeDisk.new()
+
+const row_size = 12
+
+// A raster of 3 by 7 cells, each of which is ten times its row plus its column. 41 is the marker.
+fn open_numbered() -> io.File {
+  one = Point { longitude: 1.0, latitude: 1.0 }
+  var bytes = Header { grid: Grid(3, 7, one, one), marker: 41.0 }.encode()
+  for row in 0..7 {
+    for column in 0..3 { bytes.put_le32(F32(10 * row + column).bits()) }
+  }
+
+  Fs.files["numbered"] = bytes
+  io.open("numbered")
+}
+
+type Column = Int where 0 <= it < 3
+type Row = Int where 0 <= it < 7
+type Budget = Int where 24 <= it <= 200
+
+test "any reads give the file's cells, within any budget" (reads: [(Column, Row)], budget: Budget) {
+  file = open_numbered()
+  var source = Source(file, budget)
+  for (column, row) in reads {
+    expected: F32? = if (column, row) == (1, 4) { none } else { F32(10 * row + column) }
+    expect source.cell(column, row) == expected
+    expect source.cache.entries.sum(entry => entry.value.size) <= budget
+  }
+}
+
+test "blocks are read on demand, and the least recently used one is evicted" {
+  file = open_numbered()
+  var source = Source(file, 2 * row_size)
+  expect source.blocks_read == 0
+
+  for (row, blocks_read) in [(0, 1), (0, 1), (1, 2), (0, 2), (2, 3), (0, 3), (1, 4)] {
+    _ = source.cell(0, row)
+    expect source.blocks_read == blocks_read
+  }
+}
+
+test "neighbors may come from two blocks, and from both sides of the seam" {
+  file = open_numbered()
+  var source = Source(file, 2 * row_size)
+  columns = grid.Span { before: 2, after: 0, ticks: 5 }
+  rows = grid.Span { before: 1, after: 2, ticks: 7 }
+  expect source.neighbors(Position { columns, rows })
+    == Neighbors { cells: [12.0, 10.0, 22.0, 20.0], across: 5, down: 7 }
+}
+
+test "a file that's cut short after it was opened is an error" {
+  file = open_numbered()
+  var source = Source(file, 2 * row_size)
+  io.open_to_write("numbered").resize(60)
+  expect source.cell(0, 6) fails io.Error { reason: :changed, .. }
+}
