@@ -1,0 +1,98 @@
+// The command line.
+import cli
+import settings
+import ./grid { Count, Grid }
+import ./reproject { Job }
+import ./sampling { Fallback, Method }
+import ./sphere { Point, Rotation }
+
+// Reprojects a raster between rotated-pole and geographic coordinates. Angles are in degrees.
+pub data Options {
+  source: cli.File,  // the raster to read
+  target: cli.File,  // the raster to write
+  to: Coordinates,  // the target's coordinates
+  pole: Pole,  // where the rotated north pole is
+  size: Dimensions,  // the target's columns and rows
+  first: Degrees,  // the center of the target's first cell
+  step: Degrees,  // from one of the target's cells to the next
+  method: Method = :bilinear,  // how to sample the source
+  fallback: Fallback = :nearest,  // what to give if a needed cell is missing
+  cache: Budget = Budget { bytes: 64 << 20 },  // the most bytes of source rows to keep
+  stats: Bool,  // report how many cells are missing and blocks were read
+}
+
+pub Options is cli.Cli {
+  source as "SOURCE",
+  target as "TARGET",
+  to as "--to",
+  pole as "--pole LON,LAT",
+  size as "--size WIDTHxHEIGHT",
+  first as "--first LON,LAT",
+  step as "--step LON,LAT",
+  method as "--method",
+  fallback as "--fallback",
+  cache as "--cache BYTES"
+}
+
+pub fn Options.job(self) -> Job {
+  to_geographic = Rotation.to_geographic(@pole.point)
+  Job {
+    target: Grid(@size.width, @size.height, @first.point, @step.point),
+    // Centers travel from the target to the source, which is the opposite way to the values.
+    to_source: match @to {
+      :geographic => to_geographic.inverse()
+      :rotated => to_geographic
+    },
+    method: @method,
+    fallback: @fallback,
+  }
+}
+
+pub type Coordinates = geographic | rotated
+
+pub data Degrees { point: Point }
+
+pub type Pole = Degrees
+  where it.point.longitude.abs() <= 360.0 and it.point.latitude.abs() <= 90.0,
+    "must have a longitude from -360 to 360, and a latitude from -90 to 90"
+
+pub Degrees is Shown, FromText {
+  misfit = "must be a longitude and a latitude, such as -162,39.25"
+
+  fn text(self) -> Text { "{@point.longitude},{@point.latitude}" }
+
+  fn read(text: Str) -> Degrees? {
+    (longitude, some(latitude)) = text.cut(',') else return none
+    Degrees {
+      point: Point { longitude: try longitude.to_float(), latitude: try latitude.to_float() },
+    }
+  }
+}
+
+pub data Dimensions { width: Count, height: Count }
+
+pub Dimensions is Shown, FromText {
+  misfit = "must be two counts from 1 to 1,000,000,000, such as 360x180"
+
+  fn text(self) -> Text { "{@width}x{@height}" }
+
+  fn read(text: Str) -> Dimensions? {
+    (width, some(height)) = text.cut('x') else return none
+    Dimensions {
+      width: try Count.of(try width.to_int()),
+      height: try Count.of(try height.to_int()),
+    }
+  }
+}
+
+pub data Budget { bytes: Size }
+
+pub Budget is Shown, FromText {
+  misfit = "must be a number of bytes, such as 4096, 512K or 64M"
+
+  fn text(self) -> Text { "{@bytes}" }
+
+  fn read(text: Str) -> Budget? {
+    Budget { bytes: try Size.of(try settings.SizeBase.binary.parse_size(text)) }
+  }
+}
