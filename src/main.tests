@@ -1,5 +1,9 @@
 // These tests run the real main on a simulated machine.
-import server/scenarios { CommandResult, read_file_bytes, run_command, write_file }
+import sim
+import tasks
+import server/scenarios {
+  CommandResult, check_all_or_nothing, read_file_bytes, run_command, write_file,
+}
 import ./grid { Grid }
 import ./raster { Header }
 import ./sphere { Point }
@@ -70,5 +74,78 @@ test "--fallback chooses what a missing neighbor gives" with scenarios {
     expect value_at("-30,40") == 30.0
     expect value_at("-30,30") == 2.0  // Two valid cells are equally near.
     expect value_at("-30,40", "--fallback missing") == marker
+  })
+}
+
+// Expects the command to fail with this message, and to leave both files as they were.
+fn expect_refusal(arguments: Str, exit_code: u8, message: Str) {
+  source = read_file_bytes("in")
+  write_file("out", "earlier")
+  result = run_command(arguments)
+  expect result.exit_code == exit_code
+  expect result.stderr.contains(message)
+  expect read_file_bytes("in") == source
+  expect read_file_bytes("out") == "earlier".bytes
+}
+
+test "a mistake in the command line exits with 2" with scenarios {
+  with_globe(() => {
+    with_grid = "in out --to rotated {globe_grid}"
+    expect_refusal(with_grid, 2, "--pole")
+    expect_refusal("{with_grid} --pole 0,91", 2, "a latitude from -90 to 90")
+    expect_refusal("{with_grid} --pole nan,0", 2, "a longitude and a latitude")
+    expect_refusal("{with_grid} --pole 0,0 --cache lots", 2, "a number of bytes")
+    expect_refusal("{with_grid} --pole 0,0 --cache 31", 2, "which take 32 bytes")
+
+    with_pole = "in out {unrotated} --first 0,0"
+    expect_refusal("{with_pole} --size 0x1 --step 1,1", 2, "two counts")
+    expect_refusal("{with_pole} --size 1x1 --step 0,1", 2, "the longitude step must be above 0")
+    expect_refusal("{with_pole} --size 1x92 --step 1,1", 2, "every row's latitude")
+    expect_refusal("in ./in {unrotated} {globe_grid}", 2, "TARGET is the same file as SOURCE")
+  })
+}
+
+test "a source that's absent or damaged exits with 1" with scenarios {
+  with_globe(() => {
+    rest = "out {unrotated} {globe_grid}"
+    expect_refusal("absent {rest}", 1, "no such file or folder")
+    write_file("in", globe()[..80])
+    expect_refusal("in {rest}", 1, "its header calls for 84 bytes, but it has 80")
+    write_file("in", "")
+    expect_refusal("in {rest}", 1, "it isn't a raster")
+  })
+}
+
+test "after a kill, a power loss or a disk failure, the target is old or new" with scenarios {
+  with_globe(() => {
+    write_file("out", "earlier")
+    check_all_or_nothing("in out --to rotated --pole -162,39.25 {globe_grid} --cache 32")
+  })
+}
+
+test "a source that's rewritten in place during a run never gives a mix" with scenarios {
+  with_globe(() => {
+    write_file("out", "earlier")
+    rewritten = raster_of(Grid(4, 2, at(-135.0, -45.0), at(90.0, 90.0)), [7.0; 8])
+    operation = each(1..=30)
+    (result, rewrite) = sim.pause_at_file_operation(
+      operation,
+      1m,
+      () => run_command("in out {unrotated} {globe_grid} --cache 32"),
+      _ => {
+        _ = tasks.sleep(1s)  // So that the file's modification time differs.
+        write_file("in", rewritten)
+      },
+    )
+
+    if operation == 30 { expect rewrite is none }  // So no operation was left out.
+
+    written = read_file_bytes("out")
+    if result.exit_code == 0 {
+      expect written == globe() or written == rewritten
+    } else {
+      expect result.exit_code == 1 and result.stderr.contains("changed")
+      expect written == "earlier".bytes
+    }
   })
 }
