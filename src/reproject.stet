@@ -1,6 +1,7 @@
 // Fills the target grid, by rotating each cell's center into the source and sampling it there.
 import io
-import ./grid { Grid }
+import parallel
+import ./grid { Grid, Position }
 import ./raster { Header }
 import ./sampling { Fallback, Method }
 import ./source { Source }
@@ -9,24 +10,65 @@ import ./sphere { Rotation }
 // `to_source` takes the target's coordinates to the source's.
 pub data Job { target: Grid, to_source: Rotation, method: Method, fallback: Fallback }
 
+// One target row curves across many source rows, often more than the cache holds, so visiting the
+// cells in their own order would read those blocks again for every row. Instead, each batch of
+// cells is visited in the order of the source's rows, which reads a block at most once per batch.
+const cells_per_batch = 1 << 20
+
 // Passes the target raster to `add`, piece by piece, and returns how many cells are missing.
-pub fn Job.run(self, edit source: Source, add: fn([u8]) fails io.Error) -> Int {
+pub fn Job.run(
+  self,
+  edit source: Source,
+  add: fn([u8]) fails io.Error,
+  batch_size: Int = cells_per_batch,
+) -> Int {
+  require 1 <= batch_size <= cells_per_batch
+
   marker = source.header.marker
   add(Header { grid: @target, marker }.encode())
 
+  total = @target.width * @target.height
   var missing = 0
-  for row in 0..@target.height {
-    for column in 0..@target.width {
-      var cell: F32? = none
-      if source.header.grid.locate(@to_source.apply(@target.center(column, row)))
-          is some(position) {
-        cell = sampling.sample(source.neighbors(position), @method, @fallback)
-      }
+  for batch in 0..total.ceil_div(batch_size) {
+    start = batch * batch_size
+    positions = @positions_in(source.header.grid, start, min(batch_size, total - start))
 
-      if cell is none { missing += 1 }
-      add(raster.encode_cell(cell, marker).le_bytes())
-    }
+    // Every other batch runs backward, so that it begins among the blocks that are still cached.
+    cells = @sample_all(edit source, positions, backward: batch % 2 == 1)
+    missing += cells.count(cell => cell is none)
+
+    var bytes = List<u8>()
+    for cell in cells { bytes.put_le32(raster.encode_cell(cell, marker)) }
+    add(bytes)
   }
 
   missing
 }
+
+// Finds `count` of the target's centers in the source, from the cell numbered `start` onward.
+fn Job.positions_in(self, source_grid: Grid, start: Int, count: Size) -> List<Position?> {
+  parallel.filled_by(count, offset => {
+    cell = start + offset
+    source_grid.locate(@to_source.apply(@target.center(cell % @target.width, cell / @target.width)))
+  })
+}
+
+// A cell that's outside the source has no position, and is missing.
+fn Job.sample_all(self, edit source: Source, positions: [Position?], backward: Bool) -> List<F32?> {
+  var visits = List<Visit>()
+  for cell, position in positions {
+    if position is some(inside) { visits.push(Visit { cell, source_row: inside.rows.before }) }
+  }
+
+  visits.sort_by_int(visit => if backward { -visit.source_row } else { visit.source_row })
+
+  var cells = List<F32?>.filled(positions.size, none)
+  for visit in visits {
+    position = positions[visit.cell] else panic("only cells inside the source are visited")
+    cells[visit.cell] = sampling.sample(source.neighbors(position), @method, @fallback)
+  }
+
+  cells
+}
+
+data Visit { cell: Int, source_row: Int }

@@ -19,6 +19,7 @@ const height = 6
 type PoleLongitude = Int where -180 <= it <= 180
 type PoleLatitude = Int where -90 <= it <= 90
 type Budget = Int where 64 <= it <= 400
+type BatchSize = Int where 1 <= it <= 200
 
 type Case {
   region: Region,
@@ -87,8 +88,9 @@ fn target() -> Grid {
   Grid(15, 9, first, Point { longitude: 24.01931, latitude: 21.00713 })
 }
 
-// Returns the cells of the target raster, and the count of missing ones that the job reported.
-fn Case.run(self, budget: Budget) -> (List<F32>, Int) {
+data Outcome { cells: List<F32>, missing: Int, blocks_read: Int }
+
+fn Case.run(self, budget: Budget, batch_size: BatchSize) -> Outcome {
   first = Point { longitude: @region.west, latitude: @region.south }
   step = Point { longitude: @region.east_step, latitude: @region.north_step }
   var bytes = Header { grid: Grid(width, height, first, step), marker }.encode()
@@ -104,12 +106,13 @@ fn Case.run(self, budget: Budget) -> (List<F32>, Int) {
   to_source = Rotation.to_geographic(pole).inverse()
   job = Job { target: target(), to_source, method: @method, fallback: @fallback }
   var input = Source(file, budget), output = List<u8>()
-  missing = job.run(edit input, piece => output.extend(piece))
-  (output[52..].chunks(4).map(cell => F32.from_bits(cell.le32(0) else panic("cut off"))), missing)
+  missing = job.run(edit input, piece => output.extend(piece), batch_size)
+  cells = output[52..].chunks(4).map(cell => F32.from_bits(cell.le32(0) else panic("cut off")))
+  Outcome { cells, missing, blocks_read: input.blocks_read }
 }
 
-test "every cell matches the model" (case: Case, budget: Budget) {
-  (cells, missing) = case.run(budget)
+test "every cell matches the model" (case: Case, budget: Budget, batch_size: BatchSize) {
+  Outcome { cells, missing, .. } = case.run(budget, batch_size)
   expect cells.size == 15 * 9
   expect missing == cells.count(cell => cell == marker)
 
@@ -120,6 +123,24 @@ test "every cell matches the model" (case: Case, budget: Budget) {
   }
 }
 
-test "the budget never changes the result" (case: Case, budget: Budget) {
-  expect case.run(budget) == case.run(400)
+test "budget and batch size never change the result" (case: Case, budget: Budget, size: BatchSize) {
+  expect case.run(budget, size).cells == case.run(400, 200).cells
+}
+
+test "a batch doesn't read a block over and over, even with room for only two rows" (case: Case) {
+  expect case.run(64, 200).blocks_read <= height
+}
+
+test "the next batch begins among the blocks that are still cached" {
+  case = Case {
+    region: :globe,
+    cells: [0; 48],
+    pole_longitude: 0,
+    pole_latitude: 0,
+    method: :bilinear,
+    fallback: :nearest,
+  }
+
+  // Both batches need all six rows, and the second finds two of them in the cache.
+  expect case.run(64, 68).blocks_read == 6 + 4
 }

@@ -26,6 +26,10 @@ pub fn Source.new(file: io.File, budget: Size) -> Source {
 
 pub fn Source.neighbors(edit self, position: Position) -> Neighbors {
   Position { columns, rows } = position
+
+  // Marks the later row's block as recently used, so that loading the earlier one can't evict it.
+  _ = @cache.find_index(@blocks.index_of(rows.after))
+
   cells = [
     @cell(columns.before, rows.before),
     @cell(columns.after, rows.before),
