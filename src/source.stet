@@ -11,17 +11,33 @@ pub type Source {
   pub readonly header: Header,
   blocks: Blocks,
   cache: Lru<Index, List<u8>>,
+  budget: ProofOnly<Size>,
   pub readonly blocks_read: Int = 0,
+}
+  claim @blocks.height == @header.grid.height
+
+  // The cache never holds more than the budget: it has only so many blocks, each of a limited size.
+  claim lru.is_within_limits(@cache)
+  claim @cache.max_entries * @blocks.rows_per_block * @header.row_size() <= @budget
+  claim every entry in @cache.entries {
+    entry.value.size <= @blocks.rows_per_block * @header.row_size()
+  }
+
+pub proof fn cache_fits_budget(source: Source) {
+  claim source.cache.entries.sum(entry => entry.value.size) <= source.budget
 }
 
 // `budget` is the most bytes of blocks to keep.
 pub fn Source.new(file: io.File, budget: Size) -> Source {
+  claim if succeeds { result.budget == budget }
+
   size = file.size()
   start = file.read_exact(0, min(size, raster.header_size)) else fail file.error(:changed)
   header = Header.decode(start, size)
   blocks = Blocks.for_budget(header.grid.height, header.row_size(), budget)
   block_size = blocks.rows_per_block * header.row_size()
-  Source { file, header, blocks, cache: Lru(max_entries: budget / block_size, max_weight: budget) }
+  cache = Lru<Index, List<u8>>(max_entries: budget / block_size, max_weight: budget)
+  Source { file, header, blocks, cache, budget: proof_only(budget) }
 }
 
 pub fn Source.neighbors(edit self, position: Position) -> Neighbors {
