@@ -12,6 +12,7 @@ const half_cell = ticks_per_cell / 2
 
 // A step such as 1/3 is never exact, so a grid may miss 360 or 90 degrees by this much of a cell.
 const slack = 0.01
+const slack_ticks = ticks_per_cell / 100
 
 // `first` is the center of the first cell, and `step` leads from one center to the next.
 pub type Grid {
@@ -84,7 +85,11 @@ pub fn Grid.locate(self, point: Point) -> Position? {
 fn Grid.locate_row(self, latitude: F64) -> Span? {
   ticks = try to_ticks((latitude - @first.latitude) / @step.latitude)
   last = (@height - 1) * ticks_per_cell
-  if ticks < -half_cell or ticks > last + half_cell { return none }
+
+  // A grid that all but reaches a pole covers it.
+  is_polar = latitude.abs() >= 90.0 - slack * @step.latitude.abs()
+  margin = if is_polar { half_cell + slack_ticks } else { half_cell }
+  if ticks < -margin or ticks > last + margin { return none }
 
   inside = ticks.clamp(0, last)
   Span {

@@ -56,6 +56,13 @@ test "a regional grid that reaches a pole has it at every longitude" {
   expect grid.locate(at(each(-120.0, 0.0, 25.0), 90.0)) == Position { columns: on(0), rows: on(2) }
 }
 
+test "a global grid with an inexact step has no hole at a pole" {
+  grid = Grid(1, 540, at(0.0, -89.833333), at(360.0, 0.333333))
+  expect grid.rows_at(90.0) == on(539)
+  expect grid.rows_at(-90.0) == on(0)
+  expect Grid(1, 1, at(0.0, 89.4), at(360.0, 1.0)).rows_at(90.0) is none
+}
+
 test "each center is found in its own cell, despite rounding" {
   grid = Grid(3600, 1799, at(-179.95, -89.9), at(0.1, 0.1))
   for column in 0..3600 {
