@@ -3,6 +3,7 @@
 // Exits with 1 if a file can't be read or written, and with 2 for a mistake in the command line.
 import cli
 import io
+import sockets
 import ./blocks
 import ./options { Options }
 import ./raster
@@ -35,7 +36,7 @@ fn convert(source_path: Path, target_path: Path, job: Job, budget: Size) -> Stat
 
 fn refuse(message: LogLine) -> u8 { cli.report(cli.invalid(name, message)) }
 
-fn main() -> u8 {
+fn run() -> u8 {
   chosen = cli.read<Options>(name) catch e { return cli.report(e) }
   job = chosen.job() catch problem { return refuse("in the target grid, {problem.message}") }
   stats = convert(chosen.source.path(), chosen.target.path(), job, chosen.cache.bytes) catch e {
@@ -44,6 +45,7 @@ fn main() -> u8 {
       blocks.BudgetTooSmall(small) =>
         refuse("--cache must hold two rows of the source, which take {small.needed} bytes")
       raster.Invalid(invalid) => io.report(1, "oblique: {chosen.source}: {invalid}")
+      reproject.Interrupted(_) => io.report(1, "oblique: interrupted")
       io.Error(error) => io.report(1, "oblique: {error}")
     }
   }
@@ -56,4 +58,11 @@ fn main() -> u8 {
   }
 
   0
+}
+
+fn main() -> u8 {
+  // Ctrl-C cancels the run, which then removes its unfinished output. That may be very large.
+  (exit_code, received) = sockets.until_signal([:int, :term, :hup], 5s, run)
+  if received is some(signal) { Signals.exit_with_signal(signal) }
+  exit_code
 }

@@ -1,6 +1,7 @@
 // Fills the target grid, by rotating each cell's center into the source and sampling it there.
 import io
 import parallel
+import tasks
 import ./grid { Grid, Position }
 import ./raster { Header }
 import ./sampling { Fallback, Method }
@@ -9,6 +10,8 @@ import ./sphere { Rotation }
 
 // `to_source` takes the target's coordinates to the source's.
 pub data Job { target: Grid, to_source: Rotation, method: Method, fallback: Fallback }
+
+pub data Interrupted {}
 
 // One target row curves across many source rows, often more than the cache holds, so visiting the
 // cells in their own order would read those blocks again for every row. Instead, each batch of
@@ -40,6 +43,9 @@ pub fn Job.run(
     var bytes = List<u8>()
     for cell in cells { bytes.put_le32(raster.encode_cell(cell, marker)) }
     add(bytes)
+
+    // A signal is only noticed at a wait.
+    if not tasks.yield_now() { fail Interrupted {} }
   }
 
   missing
