@@ -13,6 +13,7 @@ import ./source { Source }
 const name = "oblique"
 
 type TargetIsSource {}
+type SourceIsNotAFile {}
 
 data Stats { missing_cells: Int, blocks_read: Int }
 
@@ -20,6 +21,8 @@ fn convert(source_path: Path, target_path: Path, job: Job, budget: Size) -> Stat
   if io.is_same_file(source_path, target_path) { fail TargetIsSource {} }
 
   file = io.open(source_path)
+  if file.stat().kind != :file { fail SourceIsNotAFile {} }
+
   var stats = Stats { missing_cells: 0, blocks_read: 0 }
 
   // Blocks are read all through the run, so a source that changed would give a mix of two fields.
@@ -42,6 +45,8 @@ fn run() -> u8 {
   stats = convert(chosen.source.path(), chosen.target.path(), job, chosen.cache.bytes) catch e {
     return match e {
       TargetIsSource(_) => refuse("TARGET is the same file as SOURCE")
+      SourceIsNotAFile(_) =>
+        io.report(1, "oblique: {chosen.source}: it must be a regular file, to be read out of order")
       blocks.BudgetTooSmall(small) =>
         refuse("--cache must hold two rows of the source, which take {small.needed} bytes")
       raster.Invalid(invalid) => io.report(1, "oblique: {chosen.source}: {invalid}")

@@ -109,6 +109,8 @@ test "a source that's absent or damaged exits with 1" with scenarios {
   with_globe(() => {
     rest = "out {unrotated} {globe_grid}"
     expect_refusal("absent {rest}", 1, "no such file or folder")
+    write_file("folder/file", "")
+    expect_refusal("folder {rest}", 1, "it must be a regular file")
     write_file("in", globe()[..80])
     expect_refusal("in {rest}", 1, "its header calls for 84 bytes, but it has 80")
     write_file("in", "")
