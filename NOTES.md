@@ -19,3 +19,20 @@
 4. A missing value is never blended into my results. I get the nearest valid cell, or a missing one.
 5. The cached blocks never take more than my byte budget, and the budget never changes my results.
 6. A run that fails leaves no partial output, and no run changes my source file.
+
+## Other rules
+- A source is global if the gap from its last column around to its first is at most 1.01 steps. Only
+  then are those two columns blended. A source may repeat columns past 360 degrees.
+- A source covers half a cell beyond its outer centers. In that rim, only the edge cells are used,
+  and nothing is blended across a pole. Anything farther out is missing.
+- To allow for an inexact step, a grid's rows may pass a pole by 1% of a cell, and a source whose
+  edge is that near to a pole covers it.
+- A point at the source's own pole is taken from the source's first column.
+- Positions are rounded to 2^-24 of a cell, and a neighbor with no weight isn't needed. So with no
+  rotation, the same grid gives the same values, apart from a row on a pole or a repeated column.
+- Of two valid cells that are equally near, the one in the earlier row wins, and then the western one.
+- The target has the source's marker. A blend that happens to equal it is moved up to the next float.
+- Values are treated as scalars. The components of a wind aren't turned to the new axes.
+- The source must be a regular file. If its size or modification time changes during a run, the run
+  fails.
+- The target may be a pipe, such as /dev/stdout. A pipe keeps whatever was written before a failure.
