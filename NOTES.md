@@ -4,7 +4,7 @@
 - **When does a missing neighbor give the nearest valid cell, and when a missing result?** The spec
   allows both. By default the result is the nearest valid cell if that's less than one cell away, and
   is missing otherwise, so data never spreads far into a masked area. `--fallback missing` always
-  marks it missing. Both methods follow this rule.
+  marks it missing. Both methods follow this rule, but `--method nearest` needs only one cell.
 - **Nearest by which distance?** It's counted in the source's columns and rows, and not in
   kilometers. The two differ where cells are far from square, as they are near the source's poles.
 - **What is the stated tolerance?** The spec gives no number. It's 1e-9 degrees of arc, or about
