@@ -15,6 +15,12 @@ const name = "oblique"
 type TargetIsSource {}
 type SourceIsNotAFile {}
 
+// A run has one cache, and its budget is the one on the command line.
+claim before Source.new(_, budget) {
+  not Source.new called
+    and any cli.read<Options>(_, _, _, _, _) returned chosen { budget == chosen.cache.bytes }
+}
+
 data Stats { missing_cells: Int, blocks_read: Int }
 
 fn convert(source_path: Path, target_path: Path, job: Job, budget: Size) -> Stats {

@@ -77,6 +77,20 @@ test "--fallback chooses what a missing neighbor gives" with scenarios {
   })
 }
 
+test "--cache sets the size of the blocks that are read" with scenarios {
+  layout = Grid(1024, 16, at(0.0, 0.0), at(0.25, 1.0))  // Each row takes 4K.
+  first_column = "in out {unrotated} --size 1x16 --first 0,0 --step 1,1 --stats"
+  with_globe(() => {
+    write_file("in", raster_of(layout, List.filled(1024 * 16, F32(1.0))))
+    for (budget, reads) in [("8K", 16), ("16383", 16), ("16K", 8), ("64K", 2), ("1000T", 1)] {
+      expect run_command("{first_column} --cache {budget}")
+        == CommandResult { stderr: "cells: 16, missing: 0, blocks read: {reads}\n" }
+    }
+
+    expect_refusal("{first_column} --cache 8191", 2, "which take 8192 bytes")
+  })
+}
+
 // Expects the command to fail with this message, and to leave both files as they were.
 fn expect_refusal(arguments: Str, exit_code: u8, message: Str) {
   source = read_file_bytes("in")
