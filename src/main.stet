@@ -21,6 +21,11 @@ claim before Source.new(_, budget) {
     and any cli.read<Options>(_, _, _, _, _) returned chosen { budget == chosen.cache.bytes }
 }
 
+// The job that runs is the one on the command line.
+claim before Job.run(job, _, _, _) {
+  any cli.read<Options>(_, _, _, _, _) returned chosen { chosen.asks_for(job) }
+}
+
 data Stats { missing_cells: Int, blocks_read: Int }
 
 fn convert(source_path: Path, target_path: Path, job: Job, budget: Size) -> Stats {

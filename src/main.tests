@@ -41,8 +41,12 @@ fn cells_from(arguments: Str) -> List<F32> {
   bytes[52..].chunks(4).map(cell => F32.from_bits(cell.le32(0) else panic("a cell is cut off")))
 }
 
+// With no rotation, both directions have to give the same value.
 fn value_at(place: Str, flags: Str = "") -> F32 {
-  cells_from("{unrotated} --size 1x1 --first {place} --step 1,1 {flags}")[0]
+  rest = "--pole 180,90 --size 1x1 --first {place} --step 1,1 {flags}"
+  cells = cells_from("--to geographic {rest}")
+  expect cells_from("--to rotated {rest}") == cells
+  cells[0]
 }
 
 test "with no rotation, the same grid gives the same file" with scenarios {

@@ -34,7 +34,22 @@ pub Options is cli.Cli {
   cache as "--cache BYTES"
 }
 
+pub spec fn Options.asks_for(self, job: Job) -> Bool {
+  job.method == @method
+    and job.fallback == @fallback
+    and job.target.width == @size.width
+    and job.target.height == @size.height
+    and identical(job.target.first, @first.point)
+    and identical(job.target.step, @step.point)
+    and identical(job.to_source, match @to {
+      :geographic => Rotation.to_geographic(@pole.point).inverse()
+      :rotated => Rotation.to_geographic(@pole.point)
+    })
+}
+
 pub fn Options.job(self) -> Job {
+  claim if succeeds { @asks_for(result) }
+
   to_geographic = Rotation.to_geographic(@pole.point)
   Job {
     target: Grid(@size.width, @size.height, @first.point, @step.point),
