@@ -43,6 +43,27 @@ test "a grid that's one column short of global keeps its gap" {
   expect Grid(35, 1, at(0.0, 0.0), at(10.0, 10.0)).columns_at(-10.0) is none
 }
 
+// A grid of ten columns, whose gap from the last around to the first is this many steps.
+fn with_gap(steps: F64) -> Grid { Grid(10, 1, at(0.0, 0.0), at(360.0 / (9.0 + steps), 1.0)) }
+
+test "a grid is global only if its gap is at most 1.01 steps" {
+  expect with_gap(each(0.5, 1.0, 1.0099)).columns_at(-4.0) is some(Span { before: 9, after: 0, .. })
+
+  regional = with_gap(each(1.0101, 1.1, 1.5, 2.0))
+  (step, last) = (regional.step.longitude, regional.center(9, 0).longitude)
+  expect regional.columns_at(last + 0.499 * step) == on(9)
+  expect regional.columns_at(each(last + 0.501 * step, -0.501 * step)) is none
+  expect regional.columns_at(-0.499 * step) == on(0)
+}
+
+test "a seam is weighed by its own width, and not by the step" {
+  grid = with_gap(each(0.01, 0.25, 0.6, 1.009))
+  last = grid.center(9, 0).longitude
+  eighths = each(1..8)
+  expect grid.columns_at(last + (360.0 - last) * F64(eighths) / 8.0)
+    == Span { before: 9, after: 0, ticks: eighths << 21 }
+}
+
 test "rows may run from north to south, and never wrap" {
   grid = Grid(1, 3, at(0.0, 60.0), at(10.0, -10.0))
   expect grid.rows_at(45.0) == halfway(1, 2)
