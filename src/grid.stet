@@ -112,7 +112,9 @@ fn Grid.locate_column(self, longitude: F64) -> Span? {
 fn Grid.ticks_east(self, degrees: F64) -> Int? {
   last_column = F64(@width - 1)
   extent = last_column * @step.longitude
-  if degrees <= extent { return to_ticks(degrees / @step.longitude) }
+
+  // In a very wide grid, the division can round past the last column, and so on toward the first.
+  if degrees <= extent { return to_ticks(min(degrees / @step.longitude, last_column)) }
 
   // The point is in the gap that leads east from the last column around to the first.
   gap = 360.0 - extent

@@ -64,6 +64,13 @@ test "a seam is weighed by its own width, and not by the step" {
     == Span { before: 9, after: 0, ticks: eighths << 21 }
 }
 
+test "the last center of a very wide regional grid needs no other column" {
+  // Here the center's longitude, divided by the step, is a tick or two past the last column.
+  last = each(230_000_000, 460_000_000, 970_000_000)
+  grid = Grid(last + 1, 1, at(0.0, 0.0), at(1e-8, 1.0))
+  expect grid.columns_at(grid.center(last, 0).longitude) == on(last)
+}
+
 test "rows may run from north to south, and never wrap" {
   grid = Grid(1, 3, at(0.0, 60.0), at(10.0, -10.0))
   expect grid.rows_at(45.0) == halfway(1, 2)
