@@ -1,6 +1,8 @@
 // A regular grid of longitudes and latitudes, and where a point falls among its cells.
 import ./sphere { Point }
 
+part grid_terms
+
 // At a billion cells each way, every offset in a raster file still fits in an Int.
 pub type Count = Int where 1 <= it <= 1_000_000_000, "must be from 1 to 1,000,000,000"
 pub type Index = Int where 0 <= it < 1_000_000_000
@@ -21,6 +23,8 @@ pub type Grid {
   pub readonly first: Point,
   pub readonly step: Point,
 }
+  claim @first.longitude.abs() <= 360.0 and @first.latitude.abs() <= 92.0
+  claim 0.0 < @step.longitude <= 360.0 and 0.0 < @step.latitude.abs() <= 180.0
 
 pub table Problem | message: LogLine {
   first_longitude | "the first longitude must be from -360 to 360"
@@ -35,10 +39,11 @@ pub fn Grid.new(width: Count, height: Count, first: Point, step: Point) -> Grid 
   if not (0.0 < step.longitude <= 360.0) { fail Problem.longitude_step }
   if not (0.0 < step.latitude.abs() <= 180.0) { fail Problem.latitude_step }
 
-  grid = Grid { width, height, first, step }
   limit = 90.0 + slack * step.latitude.abs()
-  last = grid.center(0, height - 1)
-  if not (first.latitude.abs() <= limit and last.latitude.abs() <= limit) { fail Problem.past_pole }
+  if not (first.latitude.abs() <= limit) { fail Problem.past_pole }
+
+  grid = Grid { width, height, first, step }
+  if not (grid.center(0, height - 1).latitude.abs() <= limit) { fail Problem.past_pole }
 
   grid
 }
@@ -76,15 +81,44 @@ pub fn Grid.locate(self, point: Point) -> Position? {
       and position.rows.after < @height
   }
 
+  // Cells are only blended if they touch, and so never across a pole or a real gap.
+  claim if result is some(position) {
+    @are_adjacent_rows(position.rows) and @are_adjacent_columns(position.columns)
+  }
+
+  // The position is where the point is, and only a point outside the grid has none.
+  claim if @is_resolvable() and point.longitude.abs() <= 360.0 and point.latitude.abs() <= 360.0 {
+    if result is some(position) {
+      @is_at_row(position.rows.place(), point.latitude)
+        and @is_at_column(position.columns.place(), @degrees_east(point))
+    } else {
+      not (@covers_row(point.latitude) and @covers_column(@degrees_east(point)))
+    }
+  }
+
   // Every longitude meets at a pole, and the one that a rotation gives there is only noise.
   is_pole = point.latitude.abs() >= 90.0 - sphere.tolerance
-  columns = try @locate_column(if is_pole { @first.longitude } else { point.longitude })
+  longitude = if is_pole { @first.longitude } else { point.longitude }
+  columns = try @locate_column((longitude - @first.longitude).floor_mod(360.0))
   Position { columns, rows: try @locate_row(point.latitude) }
 }
 
 fn Grid.locate_row(self, latitude: F64) -> Span? {
-  ticks = try to_ticks((latitude - @first.latitude) / @step.latitude)
+  spec is_precise = @is_resolvable() and latitude.abs() <= 360.0
+  claim if result is some(rows) { @are_adjacent_rows(rows) }
+  claim if is_precise {
+    if result is some(rows) {
+      @is_at_row(rows.place(), latitude)
+    } else {
+      not @covers_row(latitude)
+    }
+  }
+
+  row = (latitude - @first.latitude) / @step.latitude
+  prove if is_precise { row.abs() <= 1e9 }
+  ticks = try to_ticks(row)
   last = (@height - 1) * ticks_per_cell
+  proof ticks_keep_place(ticks, row, @height)
 
   // A grid that all but reaches a pole covers it.
   is_polar = latitude.abs() >= 90.0 - slack * @step.latitude.abs()
@@ -92,6 +126,7 @@ fn Grid.locate_row(self, latitude: F64) -> Span? {
   if ticks < -margin or ticks > last + margin { return none }
 
   inside = ticks.clamp(0, last)
+  prove inside / ticks_per_cell * ticks_per_cell + inside % ticks_per_cell == inside
   Span {
     before: inside / ticks_per_cell,
     after: inside.ceil_div(ticks_per_cell),
@@ -99,35 +134,85 @@ fn Grid.locate_row(self, latitude: F64) -> Span? {
   }
 }
 
-fn Grid.locate_column(self, longitude: F64) -> Span? {
-  ticks = try @ticks_east((longitude - @first.longitude).floor_mod(360.0))
-  Span {
+// `east` is how many degrees east of the first column the point is, from 0 to 360.
+fn Grid.locate_column(self, east: F64) -> Span? {
+  claim if result is some(columns) { @are_adjacent_columns(columns) }
+  claim if @is_resolvable() and 0.0 <= east <= 360.0 {
+    if result is some(columns) {
+      @is_at_column(columns.place(), east)
+    } else {
+      not @covers_column(east)
+    }
+  }
+
+  ticks = try @ticks_east(east)
+  columns = Span {
     before: wrap_column(ticks.floor_div(ticks_per_cell), @width),
     after: wrap_column(ticks.ceil_div(ticks_per_cell), @width),
     ticks: ticks.floor_mod(ticks_per_cell),
   }
+
+  prove if 0 <= ticks < @width * ticks_per_cell { columns.place() == ticks }
+  prove if ticks == @width * ticks_per_cell { columns.place() == 0 }
+  columns
 }
 
 // Converts degrees east of the first column, from 0 to 360, to ticks.
 fn Grid.ticks_east(self, degrees: F64) -> Int? {
-  last_column = F64(@width - 1)
-  extent = last_column * @step.longitude
+  spec is_precise = @is_resolvable() and 0.0 <= degrees <= 360.0
+  spec full_turn = @width * ticks_per_cell
+  claim if result is some(ticks) { @is_global() or 0 <= ticks <= full_turn - ticks_per_cell }
+  claim if is_precise and result is none { not @covers_column(degrees) }
+  claim if is_precise and result is some(ticks) {
+    0 <= ticks <= full_turn and @is_at_column(if ticks == full_turn { 0 } else { ticks }, degrees)
+  }
 
-  // In a very wide grid, the division can round past the last column, and so on toward the first.
-  if degrees <= extent { return to_ticks(min(degrees / @step.longitude, last_column)) }
+  last = (@width - 1) * ticks_per_cell
+  extent = F64(@width - 1) * @step.longitude
+  if degrees <= extent {
+    column = degrees / @step.longitude
+    prove if is_precise { 0.0 <= column <= 1e9 }
+    prove if is_precise { column <= F64(@width - 1) + 1e-6 }
+    ticks = try to_ticks(column)
+    proof ticks_keep_place(ticks, column, @width)
+    prove if is_precise { is_near(ticks.clamp(0, last), column) }
+
+    // In a very wide grid, the division can round past the last column, and so on toward the first.
+    return ticks.clamp(0, last)
+  }
 
   // The point is in the gap that leads east from the last column around to the first.
   gap = 360.0 - extent
   is_global = gap <= (1.0 + slack) * @step.longitude
-  if is_global { return to_ticks(last_column + (degrees - extent) / gap) }
-  if @is_within_half_a_column(degrees - extent) { return (@width - 1) * ticks_per_cell }
+  if is_global {
+    share = (degrees - extent) / gap
+    prove if is_precise { gap >= 1e-6 }
+    prove if is_precise { 0.0 <= share <= 1.0 + 1e-12 }
+    ticks = try to_ticks(share)
+    prove if is_precise { 0 <= ticks <= ticks_per_cell }
+    prove if is_precise { is_near(last + ticks, F64(@width - 1) + share) }
+    prove if is_precise and ticks == ticks_per_cell { share >= 1.0 - 1e-5 }
+    return last + ticks
+  }
+
+  if @is_within_half_a_column(degrees - extent) { return last }
   if @is_within_half_a_column(360.0 - degrees) { return 0 }
   none
 }
 
 fn Grid.is_within_half_a_column(self, degrees: F64) -> Bool {
+  claim if @is_resolvable() and 0.0 <= degrees <= 360.0 {
+    if result { degrees / @step.longitude <= 0.501 } else { degrees / @step.longitude > 0.499 }
+  }
+
   to_ticks(degrees / @step.longitude) is some(ticks) and ticks <= half_cell
 }
 
 // Returns none for a distance that overflows, which is far outside any grid.
-fn to_ticks(cells: F64) -> Int? { (cells * F64(ticks_per_cell)).round().to_int() }
+fn to_ticks(cells: F64) -> Int? {
+  claim if cells.abs() <= 1e9 {
+    result is some(ticks) and (in_cells(ticks) - cells).abs() <= 1e-6
+  }
+
+  (cells * F64(ticks_per_cell)).round().to_int()
+}

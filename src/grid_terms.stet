@@ -1,0 +1,79 @@
+// The terms in which the claims say where a point is. They spell out their numbers, so that a
+// change to one of the code's constants can't change a claim with it.
+part of grid
+
+// Rounding is only bounded for steps of a millionth of a degree or more, which is about 11 cm.
+spec fn Grid.is_resolvable(self) -> Bool {
+  @step.longitude >= 1e-6 and @step.latitude.abs() >= 1e-6 and not (0.0 < @gap() < 1e-6)
+}
+
+// Degrees from the first column to the last, and from there on around to the first.
+spec fn Grid.extent(self) -> F64 { F64(@width - 1) * @step.longitude }
+spec fn Grid.gap(self) -> F64 { 360.0 - @extent() }
+
+spec fn Grid.is_global(self) -> Bool { @gap() <= 1.01 * @step.longitude }
+
+spec fn Grid.are_adjacent_rows(self, rows: Span) -> Bool {
+  rows.after == if rows.ticks == 0 { rows.before } else { rows.before + 1 }
+}
+
+spec fn Grid.are_adjacent_columns(self, columns: Span) -> Bool {
+  if columns.ticks == 0 { return columns.after == columns.before }
+  if columns.before == @width - 1 { return columns.after == 0 and @is_global() }
+  columns.after == columns.before + 1
+}
+
+// Ticks from the center of the axis's first cell.
+spec fn Span.place(self) -> Int { @before * ticks_per_cell + @ticks }
+
+spec fn in_cells(ticks: Int) -> F64 { F64(ticks) / 16_777_216.0 }
+
+spec fn is_near(place: Int, cells: F64) -> Bool { (in_cells(place) - cells).abs() <= 1e-5 }
+
+spec fn Grid.degrees_east(self, point: Point) -> F64 {
+  longitude = if point.latitude.abs() >= 90.0 - 1e-9 { @first.longitude } else { point.longitude }
+  (longitude - @first.longitude).floor_mod(360.0)
+}
+
+// The rim is half a cell, and another hundredth beside a pole.
+spec fn Grid.is_at_row(self, place: Int, latitude: F64) -> Bool {
+  row = (latitude - @first.latitude) / @step.latitude
+  -0.511 <= row <= F64(@height) - 0.489 and is_near(place, row.clamp(0.0, F64(@height - 1)))
+}
+
+spec fn Grid.covers_row(self, latitude: F64) -> Bool {
+  -0.499 <= (latitude - @first.latitude) / @step.latitude <= F64(@height) - 0.501
+}
+
+spec fn Grid.is_at_column(self, place: Int, east: F64) -> Bool {
+  if east <= @extent() { return is_near(place, east / @step.longitude) }
+  if @is_global() {
+    share = (east - @extent()) / @gap()
+    return is_near(place, F64(@width - 1) + share) or (place == 0 and share >= 1.0 - 1e-5)
+  }
+
+  (place == (@width - 1) * ticks_per_cell and (east - @extent()) / @step.longitude <= 0.501)
+    or (place == 0 and (360.0 - east) / @step.longitude <= 0.501)
+}
+
+spec fn Grid.covers_column(self, east: F64) -> Bool {
+  east <= @extent()
+    or @is_global()
+    or (east - @extent()) / @step.longitude <= 0.499
+    or (360.0 - east) / @step.longitude <= 0.499
+}
+
+// Limiting a count of ticks to an axis, or to its rim, does the same to the place that it stands
+// for.
+proof fn ticks_keep_place(ticks: Int, cells: F64, count: Count) {
+  spec is_rounded = cells.abs() <= 1e9 and (in_cells(ticks) - cells).abs() <= 1e-6
+  spec last = (count - 1) * ticks_per_cell
+  claim if is_rounded {
+    (in_cells(ticks.clamp(0, last)) - cells.clamp(0.0, F64(count - 1))).abs() <= 3e-6
+  }
+
+  claim if is_rounded and ticks < -half_cell { cells < -0.499 }
+  claim if is_rounded and ticks > last + half_cell { cells > F64(count) - 0.501 }
+  claim if is_rounded and ticks >= -half_cell - slack_ticks { cells >= -0.511 }
+  claim if is_rounded and ticks <= last + half_cell + slack_ticks { cells <= F64(count) - 0.489 }
+}
