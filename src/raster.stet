@@ -81,8 +81,21 @@ pub fn decode_cell(bits: u32, marker: F32) -> F32? {
 }
 
 pub fn encode_cell(cell: F32?, marker: F32) -> u32 {
-  value = cell else return marker.bits()
+  // The marker is written exactly when the cell is missing, and any other value is written as it
+  // is.
+  claim if cell is none { result == marker.bits() }
+  claim if cell is some(value) and value.is_finite() {
+    result != marker.bits()
+      and F32.from_bits(result) != marker
+      and F32.from_bits(result).is_finite()
+  }
 
-  // A blend of -1 and 1 can land on a marker of 0, and mustn't be read back as missing.
-  if value == marker { value.nextafter(F32.infinity()).bits() } else { value.bits() }
+  claim if cell is some(value) and value != marker { result == value.bits() }
+
+  value = cell else return marker.bits()
+  if value != marker { return value.bits() }
+
+  // A blend of -1 and 1 can land on a marker of 0, and mustn't be read back as missing. Nor may it
+  // move up to infinity, which is missing too.
+  value.nextafter(if value == F32.max_value() { 0.0 } else { F32.infinity() }).bits()
 }

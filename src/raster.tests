@@ -67,3 +67,9 @@ test "a blend that equals the marker stays valid" {
   expect decode_cell(encode_cell(marker, marker), marker) is some(value)
     and value.is_near(marker, 1e-4)
 }
+
+test "a value that equals the marker moves up by one float, or down if that would be infinite" {
+  expect encode_cell(1.0, 1.0) == F32(1.0).bits() + 1
+  expect encode_cell(-1.0, -1.0) == F32(-1.0).bits() - 1
+  expect encode_cell(F32.max_value(), F32.max_value()) == F32.max_value().bits() - 1
+}

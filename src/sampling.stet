@@ -33,10 +33,24 @@ pub fn sample(neighbors: Neighbors, method: Method, fallback: Fallback) -> F32? 
     (:nearest, :missing) => not (any corner in 0..4 { is_valid_and_nearest(neighbors, corner) })
   }
 
+  // A blend never overflows, since an infinity would be read back as missing.
+  claim if are_finite(neighbors) and result is some(value) { value.is_finite() }
+
   if method == :bilinear and neighbors.cells is [some(a), some(b), some(c), some(d)] {
     upper = blend(a, b, neighbors.across)
     lower = blend(c, d, neighbors.across)
-    return F32(blend(upper, lower, neighbors.down))
+    spec is_finite = are_finite(neighbors)
+    prove if is_finite {
+      a.is_finite() and b.is_finite() and c.is_finite() and d.is_finite()
+    }
+
+    prove if is_finite {
+      upper.abs() <= 3.40282348e38 and lower.abs() <= 3.40282348e38
+    }
+
+    blended = blend(upper, lower, neighbors.down)
+    prove if is_finite { blended.abs() <= 3.4028235e38 }
+    return F32(blended)
   }
 
   match (method, fallback) {
@@ -48,8 +62,24 @@ pub fn sample(neighbors: Neighbors, method: Method, fallback: Fallback) -> F32? 
 
 // Unlike `from + (to - from) * share`, this keeps a small value's digits beside a huge one.
 fn blend(from: F64, to: F64, ticks: Ticks) -> F64 {
+  // Rounding can take it past its ends, but by far less than the last digit of the largest F32.
+  claim if from.abs() <= 1e39 and to.abs() <= 1e39 {
+    result.abs() <= max(from.abs(), to.abs()) + 1e29
+  }
+
   share = F64(ticks) / F64(ticks_per_cell)
+  proof if from.abs() <= 1e39 and to.abs() <= 1e39 { blend_is_between(from, to, share) }
   from * (1.0 - share) + to * share
+}
+
+proof fn blend_is_between(from: F64, to: F64, share: F64) {
+  require from.abs() <= 1e39, to.abs() <= 1e39, 0.0 <= share <= 1.0
+  claim (from * (1.0 - share) + to * share).abs() <= max(from.abs(), to.abs()) + 1e29
+
+  spec exact = from + (to - from) * share
+  prove (from * (1.0 - share) + to * share - exact).abs() <= 1e28
+  prove if from <= to { from - 1e27 <= exact <= to + 1e27 }
+  prove if from > to { to - 1e27 <= exact <= from + 1e27 }
 }
 
 // Of two cells that are equally near, this returns the earlier.
@@ -81,6 +111,12 @@ fn Neighbors.least_squared_distance(self) -> Int {
 
 spec fn has_missing(neighbors: Neighbors) -> Bool {
   any cell in neighbors.cells { cell is none }
+}
+
+pub spec fn are_finite(neighbors: Neighbors) -> Bool {
+  every cell in neighbors.cells {
+    if cell is some(value) { value.is_finite() }
+  }
 }
 
 // The square of the distance from the point to a corner, in ticks.
