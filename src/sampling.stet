@@ -130,10 +130,11 @@ spec fn is_valid(neighbors: Neighbors, corner: Int) -> Bool {
   0 <= corner < 4 and neighbors.cells[corner] is not none
 }
 
+// Of two that are equally near, it's the one in the earlier row, and then the western one.
 spec fn is_nearest_valid(neighbors: Neighbors, corner: Int) -> Bool {
   is_valid(neighbors, corner) and every other in 0..4 {
     if is_valid(neighbors, other) {
-      remoteness(neighbors, corner) <= remoteness(neighbors, other)
+      (remoteness(neighbors, corner), corner) <= (remoteness(neighbors, other), other)
     }
   }
 }
