@@ -1,6 +1,6 @@
 // The raster file's layout, which README.md sets out: a header, and then the cells row by row.
 import cursor
-import ./grid { Count, Grid }
+import ./grid { Count, Grid, Index }
 import ./sphere { Point }
 
 const signature = "OBLIQUE1"
@@ -29,11 +29,36 @@ pub Invalid is Shown {
   }
 }
 
+// Whether a file begins with this header, by the layout in README.md.
+pub spec fn Header.begins(self, contents: [u8]) -> Bool {
+  contents.size >= 52
+    and contents[..8] == "OBLIQUE1".bytes
+    and contents.le32(8) == u32(@grid.width)
+    and contents.le32(12) == u32(@grid.height)
+    and has_point(contents, 16, @grid.first)
+    and has_point(contents, 32, @grid.step)
+    and contents.le32(48) is some(bits)
+    and identical(F32.from_bits(bits), @marker)
+}
+
+spec fn has_point(contents: [u8], at: Int, point: Point) -> Bool {
+  (contents.le64(at), contents.le64(at + 8)) is (some(longitude), some(latitude))
+    and identical(F64.from_bits(longitude), point.longitude)
+    and identical(F64.from_bits(latitude), point.latitude)
+}
+
+// The cell that a file with this header holds at a column and a row, or none if it's missing.
+pub spec fn Header.cell_in(self, contents: [u8], column: Index, row: Index) -> F32? {
+  decode_cell(try contents.le32(52 + 4 * (row * @grid.width + column)), @marker)
+}
+
 pub fn Header.row_size(self) -> Int { @grid.width * cell_size }
 
 pub fn Header.row_offset(self, row: Int) -> Int { header_size + row * @row_size() }
 
 pub fn Header.encode(self) -> List<u8> {
+  claim result.size == 52 and @begins(result)
+
   var bytes = copy signature.bytes
   bytes.put_le32(u32(@grid.width))
   bytes.put_le32(u32(@grid.height))
@@ -48,6 +73,10 @@ pub fn Header.encode(self) -> List<u8> {
 
 // Reads the header from the start of a file, and checks it against the size of the whole file.
 pub fn Header.decode(start: [u8], file_size: Int) -> Header {
+  claim if succeeds {
+    result.begins(start) and file_size == 52 + 4 * result.grid.width * result.grid.height
+  }
+
   var fields = cursor.new(start.strip_prefix(signature) else fail Invalid.not_a_raster)
   header = read_fields(edit fields) catch cursor.Error(_) { fail Invalid.short_header }
   expected = header.row_offset(header.grid.height)

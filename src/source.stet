@@ -1,7 +1,7 @@
 // The source raster, whose rows are read on demand and cached in blocks.
 import io
 import lru { Lru }
-import ./blocks { Blocks }
+import ./blocks { Blocks, RowRange }
 import ./grid { Index, Position }
 import ./raster { Header }
 import ./sampling { Neighbors }
@@ -15,6 +15,7 @@ pub type Source {
   pub readonly blocks_read: Int = 0,
 }
   claim @blocks.height == @header.grid.height
+  claim lru.is_well_formed(@cache)
 
   // The cache never holds more than the budget: it has only so many blocks, each of a limited size.
   claim lru.is_within_limits(@cache)
@@ -27,9 +28,29 @@ pub proof fn cache_fits_budget(source: Source) {
   claim source.cache.entries.sum(entry => entry.value.size) <= source.budget
 }
 
+// Whether the header and every cached block are what a file with these contents holds.
+pub spec fn Source.mirrors(self, contents: [u8]) -> Bool {
+  @header.begins(contents) and every entry in @cache.entries {
+    is_block_of(contents, @header, @blocks.rows_of(entry.key), entry.value)
+  }
+}
+
+spec fn is_block_of(contents: [u8], header: Header, rows: RowRange, bytes: [u8]) -> Bool {
+  start = 52 + 4 * rows.first * header.grid.width
+  start + bytes.size <= contents.size and bytes == contents[start..start + bytes.size]
+}
+
+// Whether every read so far has found these contents in the file.
+pub spec fn Source.has_read(self, contents: [u8]) -> Bool { io.holds(@file.name, contents) }
+
 // `budget` is the most bytes of blocks to keep.
 pub fn Source.new(file: io.File, budget: Size) -> Source {
   claim if succeeds { result.budget == budget }
+  claim every contents: List<u8> {
+    if succeeds and io.holds(file.name, contents) { result.mirrors(contents) }
+  }
+
+  claim never uses files except [files.read]
 
   size = file.size()
   start = file.read_exact(0, min(size, raster.header_size)) else fail file.error(:changed)
@@ -41,6 +62,15 @@ pub fn Source.new(file: io.File, budget: Size) -> Source {
 }
 
 pub fn Source.neighbors(edit self, position: Position) -> Neighbors {
+  claim identical(@header, old @header) and @file.name == old @file.name
+  claim every contents: List<u8> {
+    if succeeds and (old self).mirrors(contents) and @has_read(contents) {
+      @mirrors(contents) and identical(result, neighbors_in(contents, @header, position))
+    }
+  }
+
+  claim never uses files except [files.read]
+
   Position { columns, rows } = position
 
   // Marks the later row's block as recently used, so that loading the earlier one can't evict it.
@@ -60,6 +90,13 @@ pub fn Source.neighbors(edit self, position: Position) -> Neighbors {
 fn Source.cell(edit self, column: Index, row: Index) -> F32? {
   require column < @header.grid.width, row < @header.grid.height
 
+  claim identical(@header, old @header) and @file.name == old @file.name
+  claim every contents: List<u8> {
+    if succeeds and (old self).mirrors(contents) and @has_read(contents) {
+      @mirrors(contents) and identical(result, @header.cell_in(contents, column, row))
+    }
+  }
+
   block = @blocks.index_of(row)
   slot = @cache.find_index(block) else @load(block)
   offset = (row - @blocks.rows_of(block).first) * @header.row_size() + column * raster.cell_size
@@ -69,10 +106,34 @@ fn Source.cell(edit self, column: Index, row: Index) -> F32? {
 
 // Reads a block into the cache, and returns its slot there.
 fn Source.load(edit self, block: Index) -> Int {
+  proved require @blocks.rows_of(block).first < @blocks.height
+
+  claim identical(@header, old @header) and @file.name == old @file.name and @blocks == old @blocks
+  claim if succeeds {
+    0 <= result < @cache.entries.size and @cache.entries[result].key == block
+  }
+
+  claim every contents: List<u8> {
+    if succeeds and (old self).mirrors(contents) and @has_read(contents) { @mirrors(contents) }
+  }
+
   rows = @blocks.rows_of(block)
   size = (rows.end - rows.first) * @header.row_size()
   bytes = @file.read_exact(@header.row_offset(rows.first), size) else fail @file.error(:changed)
   @blocks_read += 1
   _ = @cache.put(block, bytes, weight: size)
   @cache.peek_index(block) else panic("every block fits in the budget")
+}
+
+// The cells that a file holds at the corners of a position, row by row.
+pub spec fn neighbors_in(contents: [u8], header: Header, position: Position) -> Neighbors {
+  Position { columns, rows } = position
+  cells = [
+    header.cell_in(contents, columns.before, rows.before),
+    header.cell_in(contents, columns.after, rows.before),
+    header.cell_in(contents, columns.before, rows.after),
+    header.cell_in(contents, columns.after, rows.after),
+  ]
+
+  Neighbors { cells, across: columns.ticks, down: rows.ticks }
 }
