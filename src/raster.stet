@@ -128,3 +128,18 @@ pub fn encode_cell(cell: F32?, marker: F32) -> u32 {
   // move up to infinity, which is missing too.
   value.nextafter(if value == F32.max_value() { 0.0 } else { F32.infinity() }).bits()
 }
+
+pub fn encode_cells(cells: [F32?], marker: F32) -> List<u8> {
+  claim result.size == 4 * cells.size
+  claim every index, cell in cells { result.le32(4 * index) == encode_cell(cell, marker) }
+
+  var bytes = List<u8>()
+  for done, cell in cells {
+    invariant bytes.size == 4 * done
+    invariant every index in 0..done { bytes.le32(4 * index) == encode_cell(cells[index], marker) }
+
+    bytes.put_le32(encode_cell(cell, marker))
+  }
+
+  bytes
+}

@@ -5,7 +5,7 @@ import tasks
 import ./grid { Grid, Position }
 import ./raster { Header }
 import ./sampling { Fallback, Method }
-import ./source { Source }
+import ./source { Source, neighbors_in }
 import ./sphere { Rotation }
 
 // `to_source` takes the target's coordinates to the source's.
@@ -39,10 +39,7 @@ pub fn Job.run(
     // Every other batch runs backward, so that it begins among the blocks that are still cached.
     cells = @sample_all(edit source, positions, backward: batch % 2 == 1)
     missing += cells.count(cell => cell is none)
-
-    var bytes = List<u8>()
-    for cell in cells { bytes.put_le32(raster.encode_cell(cell, marker)) }
-    add(bytes)
+    add(raster.encode_cells(cells, marker))
 
     // A signal is only noticed at a wait.
     if not tasks.yield_now() { fail Interrupted {} }
@@ -61,15 +58,32 @@ fn Job.positions_in(self, source_grid: Grid, start: Int, count: Size) -> List<Po
 
 // A cell that's outside the source has no position, and is missing.
 fn Job.sample_all(self, edit source: Source, positions: [Position?], backward: Bool) -> List<F32?> {
-  var visits = List<Visit>()
-  for cell, position in positions {
-    if position is some(inside) { visits.push(Visit { cell, source_row: inside.rows.before }) }
+  claim source.has_same_file_as(old source)
+  claim if succeeds { result.size == positions.size }
+  claim every contents: List<u8> {
+    if succeeds and (old source).mirrors(contents) and source.has_read(contents) {
+      source.mirrors(contents) and every cell, position in positions {
+        identical(result[cell], @value_at(contents, source.header, position))
+      }
+    }
   }
 
-  visits.sort_by_int(visit => if backward { -visit.source_row } else { visit.source_row })
-
+  visits = visiting_order(positions, backward)
   var cells = List<F32?>.filled(positions.size, none)
-  for visit in visits {
+  for done, visit in visits {
+    invariant source.has_same_file_as(old source) and cells.size == positions.size
+    invariant every cell, position in positions { position is not none or cells[cell] is none }
+    invariant every contents: List<u8> {
+      if (old source).mirrors(contents) and source.has_read(contents) {
+        source.mirrors(contents) and every earlier in visits[..done] {
+          identical(
+            cells[earlier.cell],
+            @value_at(contents, source.header, positions[earlier.cell]),
+          )
+        }
+      }
+    }
+
     position = positions[visit.cell] else panic("only cells inside the source are visited")
     cells[visit.cell] = sampling.sample(source.neighbors(position), @method, @fallback)
   }
@@ -78,3 +92,28 @@ fn Job.sample_all(self, edit source: Source, positions: [Position?], backward: B
 }
 
 data Visit { cell: Int, source_row: Int }
+
+fn visiting_order(positions: [Position?], backward: Bool) -> List<Visit> {
+  claim every visit in result { 0 <= visit.cell < positions.size }
+  claim every cell, position in positions { position is none or has_visit(result, cell) }
+
+  var visits = List<Visit>()
+  for cell, position in positions {
+    invariant every visit in visits { 0 <= visit.cell < positions.size }
+    invariant every earlier in 0..cell { positions[earlier] is none or has_visit(visits, earlier) }
+
+    if position is some(inside) { visits.push(Visit { cell, source_row: inside.rows.before }) }
+  }
+
+  visits.sort_by_int(visit => if backward { -visit.source_row } else { visit.source_row })
+  visits
+}
+
+spec fn has_visit(visits: [Visit], cell: Int) -> Bool {
+  any visit in visits { visit.cell == cell }
+}
+
+// What the source file gives at a position. Neither the cache nor the batches come into it.
+spec fn Job.value_at(self, contents: [u8], header: Header, position: Position?) -> F32? {
+  sampling.sample(neighbors_in(contents, header, try position), @method, @fallback)
+}

@@ -40,6 +40,10 @@ spec fn is_block_of(contents: [u8], header: Header, rows: RowRange, bytes: [u8])
   start + bytes.size <= contents.size and bytes == contents[start..start + bytes.size]
 }
 
+pub spec fn Source.has_same_file_as(self, other: Source) -> Bool {
+  @file.name == other.file.name and identical(@header, other.header)
+}
+
 // Whether every read so far has found these contents in the file.
 pub spec fn Source.has_read(self, contents: [u8]) -> Bool { io.holds(@file.name, contents) }
 
@@ -62,7 +66,7 @@ pub fn Source.new(file: io.File, budget: Size) -> Source {
 }
 
 pub fn Source.neighbors(edit self, position: Position) -> Neighbors {
-  claim identical(@header, old @header) and @file.name == old @file.name
+  claim @has_same_file_as(old self)
   claim every contents: List<u8> {
     if succeeds and (old self).mirrors(contents) and @has_read(contents) {
       @mirrors(contents) and identical(result, neighbors_in(contents, @header, position))
@@ -90,7 +94,7 @@ pub fn Source.neighbors(edit self, position: Position) -> Neighbors {
 fn Source.cell(edit self, column: Index, row: Index) -> F32? {
   require column < @header.grid.width, row < @header.grid.height
 
-  claim identical(@header, old @header) and @file.name == old @file.name
+  claim @has_same_file_as(old self)
   claim every contents: List<u8> {
     if succeeds and (old self).mirrors(contents) and @has_read(contents) {
       @mirrors(contents) and identical(result, @header.cell_in(contents, column, row))
@@ -108,7 +112,7 @@ fn Source.cell(edit self, column: Index, row: Index) -> F32? {
 fn Source.load(edit self, block: Index) -> Int {
   proved require @blocks.rows_of(block).first < @blocks.height
 
-  claim identical(@header, old @header) and @file.name == old @file.name and @blocks == old @blocks
+  claim @has_same_file_as(old self) and @blocks == old @blocks
   claim if succeeds {
     0 <= result < @cache.entries.size and @cache.entries[result].key == block
   }
