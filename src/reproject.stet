@@ -27,19 +27,47 @@ pub fn Job.run(
 ) -> Int {
   require 1 <= batch_size <= cells_per_batch
 
+  // The header is written first, and then each batch in turn, with what the file gives for its
+  // cells.
+  spec header = old source.header
+  spec cell_count = @target.width * @target.height
+  claim if succeeds { write.calls.size == 1 + cell_count.ceil_div(batch_size) }
+  claim before write(bytes, _) {
+    if write.calls.size == 0 {
+      bytes.size == 52 and Header { grid: @target, marker: header.marker }.begins(bytes)
+    } else {
+      first = (write.calls.size - 1) * batch_size
+      bytes.size == 4 * min(batch_size, cell_count - first) and every contents: List<u8> {
+        if (old source).mirrors(contents) and (old source).has_read(contents) {
+          every offset in 0..bytes.size / 4 {
+            position = @position_of(header.grid, first + offset)
+            bytes.le32(4 * offset) == @bits_at(contents, header, position)
+          }
+        }
+      }
+    }
+  }
+
   marker = source.header.marker
-  add(Header { grid: @target, marker }.encode())
+  write(Header { grid: @target, marker }.encode(), add)
 
   total = @target.width * @target.height
   var missing = 0
   for batch in 0..total.ceil_div(batch_size) {
+    invariant write.calls.size == 1 + batch and source.has_same_file_as(old source)
+    invariant every contents: List<u8> {
+      if (old source).mirrors(contents) and (old source).has_read(contents) {
+        source.mirrors(contents)
+      }
+    }
+
     start = batch * batch_size
     positions = @positions_in(source.header.grid, start, min(batch_size, total - start))
 
     // Every other batch runs backward, so that it begins among the blocks that are still cached.
     cells = @sample_all(edit source, positions, backward: batch % 2 == 1)
     missing += cells.count(cell => cell is none)
-    add(raster.encode_cells(cells, marker))
+    write(raster.encode_cells(cells, marker), add)
 
     // A signal is only noticed at a wait.
     if not tasks.yield_now() { fail Interrupted {} }
@@ -48,8 +76,14 @@ pub fn Job.run(
   missing
 }
 
+// A claim can't name a callback's calls, so all output goes through here.
+fn write(bytes: [u8], add: fn([u8]) fails io.Error) { add(bytes) }
+
 // Finds `count` of the target's centers in the source, from the cell numbered `start` onward.
 fn Job.positions_in(self, source_grid: Grid, start: Int, count: Size) -> List<Position?> {
+  claim result.size == count
+  claim every offset, position in result { position == @position_of(source_grid, start + offset) }
+
   parallel.filled_by(count, offset => {
     cell = start + offset
     source_grid.locate(@to_source.apply(@target.center(cell % @target.width, cell / @target.width)))
@@ -113,7 +147,17 @@ spec fn has_visit(visits: [Visit], cell: Int) -> Bool {
   any visit in visits { visit.cell == cell }
 }
 
+// Where the center of a target cell is in the source. Cells are numbered row by row.
+spec fn Job.position_of(self, source_grid: Grid, cell: Int) -> Position? {
+  (column, row) = (cell % @target.width, cell / @target.width)
+  source_grid.locate(@to_source.apply(@target.center(column, row)))
+}
+
 // What the source file gives at a position. Neither the cache nor the batches come into it.
 spec fn Job.value_at(self, contents: [u8], header: Header, position: Position?) -> F32? {
   sampling.sample(neighbors_in(contents, header, try position), @method, @fallback)
+}
+
+spec fn Job.bits_at(self, contents: [u8], header: Header, position: Position?) -> u32 {
+  raster.encode_cell(@value_at(contents, header, position), header.marker)
 }
