@@ -161,3 +161,28 @@ spec fn Job.value_at(self, contents: [u8], header: Header, position: Position?) 
 spec fn Job.bits_at(self, contents: [u8], header: Header, position: Position?) -> u32 {
   raster.encode_cell(@value_at(contents, header, position), header.marker)
 }
+
+// In terms of the two files alone: beside a missing cell, what's written is the marker, or else the
+// very bits of one of the four cells, which isn't missing.
+pub proof fn missing_is_never_blended(job: Job, contents: List<u8>, header: Header, at: Position) {
+  spec written = job.bits_at(contents, header, at)
+  spec columns = [at.columns.before, at.columns.after]
+  spec rows = [at.rows.before, at.rows.after]
+  claim if any row in rows {
+    any column in columns { header.cell_in(contents, column, row) is none }
+  } {
+    written == header.marker.bits() or any row in rows {
+      any column in columns {
+        header.cell_in(contents, column, row) is some(value) and written == value.bits()
+      }
+    }
+  }
+}
+
+// A result reads back as missing exactly when it is missing, and then it's the marker.
+pub proof fn marker_means_missing(job: Job, contents: List<u8>, header: Header, at: Position?) {
+  spec written = job.bits_at(contents, header, at)
+  spec is_missing = job.value_at(contents, header, at) is none
+  claim (written == header.marker.bits()) == is_missing
+  claim (raster.decode_cell(written, header.marker) is none) == is_missing
+}
