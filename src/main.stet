@@ -26,9 +26,19 @@ claim before Job.run(job, _, _, _) {
   any cli.read<Options>(_, _, _, _, _) returned chosen { chosen.asks_for(job) }
 }
 
+claim never uses files except [convert]
+
 data Stats { missing_cells: Int, blocks_read: Int }
 
 fn convert(source_path: Path, target_path: Path, job: Job, budget: Size) -> Stats {
+  // The only file that's written is the target, and only once it's known not to be the source.
+  claim never uses files except [files.read, io.save_or_print]
+  claim before io.save_or_print(out, _) {
+    identical(out, some(target_path)) and any io.is_same_file(first, second) returned same {
+      identical(first, source_path) and identical(second, target_path) and not same
+    }
+  }
+
   if io.is_same_file(source_path, target_path) { fail TargetIsSource {} }
 
   file = io.open(source_path)

@@ -1,8 +1,9 @@
 // These tests run the real main on a simulated machine.
+import file_details
 import sim
 import tasks
 import server/scenarios {
-  CommandResult, check_all_or_nothing, read_file_bytes, run_command, write_file,
+  CommandResult, check_all_or_nothing, main_host, read_file_bytes, run_command, write_file,
 }
 import ./grid { Grid }
 import ./raster { Header }
@@ -120,6 +121,20 @@ test "a mistake in the command line exits with 2" with scenarios {
     expect_refusal("{with_pole} --size 1x1 --step 0,1", 2, "the longitude step must be above 0")
     expect_refusal("{with_pole} --size 1x92 --step 1,1", 2, "every row's latitude")
     expect_refusal("in ./in {unrotated} {globe_grid}", 2, "TARGET is the same file as SOURCE")
+  })
+}
+
+test "a target that's a link to the source is refused" with scenarios {
+  with_globe(() => {
+    main_host().edit_disk(disk => {
+      with Fs, Disk, FileInfo, FileControl = edit disk {
+        file_details.make_symlink("in", "soft")
+        file_details.make_hard_link("in", "hard")
+      }
+    })
+
+    files = each("in soft", "soft in", "in hard", "soft hard")
+    expect_refusal("{files} {unrotated} {globe_grid}", 2, "TARGET is the same file as SOURCE")
   })
 }
 
