@@ -91,6 +91,18 @@ test "a global grid with an inexact step has no hole at a pole" {
   expect Grid(1, 1, at(0.0, 89.4), at(360.0, 1.0)).rows_at(90.0) is none
 }
 
+test "a source covers a pole only if its edge is within 1% of a cell of it" {
+  // One row, whose cell ends `short` of a cell before the north pole or the south one.
+  (north, step) = (each(1.0, -1.0), each(2.0, -2.0))
+  for (short, is_covered) in [(0.0, true), (0.009, true), (0.011, false)] {
+    grid = Grid(1, 1, at(0.0, north * (89.0 - 2.0 * short)), at(360.0, step))
+    expect (grid.rows_at(north * 90.0) is not none) == is_covered
+  }
+
+  // Away from the pole, the rim is still just half a cell.
+  expect Grid(1, 1, at(0.0, north * 88.9), at(360.0, step)).rows_at(north * 89.91) is none
+}
+
 test "each center is found in its own cell, despite rounding" {
   grid = Grid(3600, 1799, at(-179.95, -89.9), at(0.1, 0.1))
   for column in 0..3600 {
@@ -107,6 +119,15 @@ test "a grid that isn't on the sphere is refused" {
   expect Grid(1, 92, origin, at(1.0, each(1.0, -1.0))) fails :past_pole
   expect Grid(1, 1, at(0.0, each(91.0, F64.nan())), at(1.0, 1.0)) fails :past_pole
   expect Grid(1, 1801, at(0.0, -90.0), at(1.0, F64(F32(0.1)))).height == 1801
+}
+
+test "a grid may reach each limit, and its rows may pass a pole by 1% of a cell" {
+  sign = each(1.0, -1.0)
+  expect Grid(1, 2, at(sign * 360.0, sign * -90.0), at(360.0, sign * 180.0)) succeeds
+  expect Grid(1, 1, at(0.0, sign * 90.09), at(1.0, 10.0)) succeeds
+  expect Grid(1, 1, at(0.0, sign * 90.11), at(1.0, 10.0)) fails :past_pole
+  expect Grid(1, 10, at(0.0, sign * 0.09), at(1.0, sign * 10.0)) succeeds
+  expect Grid(1, 10, at(0.0, sign * 0.11), at(1.0, sign * 10.0)) fails :past_pole
 }
 
 test "no grid or point makes a search panic" (

@@ -66,6 +66,14 @@ test "--to chooses the direction of the rotation" with scenarios {
   })
 }
 
+test "the pole may be at any of its limits" with scenarios {
+  with_globe(() => {
+    // Each of these turns the globe upside down, about its axis through longitude 0.
+    cells = cells_from("--to geographic --pole {each(-360, 0, 360)},-90 {globe_grid}")
+    expect cells == [40.0, 30.0, marker, 10.0, 4.0, 3.0, 2.0, 1.0]
+  })
+}
+
 test "bilinear blends across the dateline, and nearest doesn't blend" with scenarios {
   with_globe(() => {
     expect value_at("180,0") == 13.75
@@ -112,12 +120,17 @@ test "a mistake in the command line exits with 2" with scenarios {
     with_grid = "in out --to rotated {globe_grid}"
     expect_refusal(with_grid, 2, "--pole")
     expect_refusal("{with_grid} --pole 0,91", 2, "a latitude from -90 to 90")
+    expect_refusal("{with_grid} --pole 0,-91", 2, "a latitude from -90 to 90")
+    expect_refusal("{with_grid} --pole 361,0", 2, "a longitude from -360 to 360")
+    expect_refusal("{with_grid} --pole -361,0", 2, "a longitude from -360 to 360")
+    expect_refusal("{with_grid} --pole 10", 2, "a longitude and a latitude")
     expect_refusal("{with_grid} --pole nan,0", 2, "a longitude and a latitude")
     expect_refusal("{with_grid} --pole 0,0 --cache lots", 2, "a number of bytes")
     expect_refusal("{with_grid} --pole 0,0 --cache 31", 2, "which take 32 bytes")
 
     with_pole = "in out {unrotated} --first 0,0"
     expect_refusal("{with_pole} --size 0x1 --step 1,1", 2, "two counts")
+    expect_refusal("{with_pole} --size 4 --step 1,1", 2, "two counts")
     expect_refusal("{with_pole} --size 1x1 --step 0,1", 2, "the longitude step must be above 0")
     expect_refusal("{with_pole} --size 1x92 --step 1,1", 2, "every row's latitude")
     expect_refusal("in ./in {unrotated} {globe_grid}", 2, "TARGET is the same file as SOURCE")
@@ -146,6 +159,12 @@ test "a source that's absent or damaged exits with 1" with scenarios {
     expect_refusal("folder {rest}", 1, "it must be a regular file")
     write_file("in", globe()[..80])
     expect_refusal("in {rest}", 1, "its header calls for 84 bytes, but it has 80")
+    write_file("in", globe()[..51])
+    expect_refusal("in {rest}", 1, "it ends inside its header")
+    write_file("in", concat([globe()[..8], [0; 4], globe()[12..]]))
+    expect_refusal("in {rest}", 1, "its width and height must be")
+    write_file("in", concat([globe()[..32], [0; 8], globe()[40..]]))
+    expect_refusal("in {rest}", 1, "the longitude step must be above 0")
     write_file("in", "")
     expect_refusal("in {rest}", 1, "it isn't a raster")
   })
