@@ -6,6 +6,7 @@ import server/scenarios {
   CommandResult, check_all_or_nothing, main_host, read_file_bytes, run_command, write_file,
 }
 import ./grid { Grid }
+import ./model { Case, target_first, target_step }
 import ./raster { Header }
 import ./sphere { Point }
 
@@ -87,6 +88,24 @@ test "--fallback chooses what a missing neighbor gives" with scenarios {
     expect value_at("-30,40") == 30.0
     expect value_at("-30,30") == 2.0  // Two valid cells are equally near.
     expect value_at("-30,40", "--fallback missing") == marker
+  })
+}
+
+test "any command line gives the model's file" (case: Case, extra_budget: u8) with scenarios {
+  arguments = [
+    "in out --to {case.to.name} --pole {case.pole_longitude},{case.pole_latitude} --size 15x9",
+    "--first {target_first.0},{target_first.1} --step {target_step.0},{target_step.1}",
+    "--method {case.method.name} --fallback {case.fallback.name}",
+    "--cache {64 + Int(extra_budget)} --stats",
+  ]
+
+  scenarios.run(main, autostart: false, () => {
+    write_file("in", case.source_file())
+    result = run_command(arguments.join(" "))
+    expect result.exit_code == 0
+
+    missing = case.expect_target(read_file_bytes("out") else panic("the run succeeded"))
+    expect result.stderr.starts_with("cells: 135, missing: {missing}, ")
   })
 }
 

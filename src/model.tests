@@ -1,0 +1,145 @@
+// A slow model of a whole run, which shares no code with the tool. It rotates by spherical
+// trigonometry, and looks at every source cell for every target cell.
+import ./options { Coordinates }
+import ./sampling { Fallback, Method }
+
+pub table Region  | west: F64 | south: F64 | east_step: F64 | north_step: F64 | is_global: Bool {
+  globe           | -157.5    | -75.0      | 45.0           | 30.0            | true
+  globe_from_zero | 0.0       | 90.0       | 45.0           | -36.0           | true
+  narrow_seam     | -20.0     | -75.0      | 49.0           | 30.0            | true
+  overlapping     | 300.0     | 75.0       | 55.0           | -30.0           | true
+  almost_global   | -150.0    | -75.0      | 43.5           | 30.0            | false
+  pacific         | 110.0     | -50.0      | 20.0           | 20.0            | false
+}
+
+const width = 8
+pub const height = 6
+
+// The odd fractions keep centers off the borders between cells, where rounding would decide.
+pub const target_first = (-179.31713, -84.12377)
+pub const target_step = (24.01931, 21.00713)
+
+pub type PoleLongitude = Int where -180 <= it <= 180
+pub type PoleLatitude = Int where -90 <= it <= 90
+pub type Marker = negative | huge | not_a_number
+
+pub data Case {
+  region: Region,
+  cells: [u8; 48],
+  marker: Marker,
+  to: Coordinates,
+  pole_longitude: PoleLongitude,
+  pole_latitude: PoleLatitude,
+  method: Method,
+  fallback: Fallback,
+}
+
+pub fn Case.marker_value(self) -> F32 {
+  match @marker {
+    :negative => -999.0
+    :huge => 1e20
+    :not_a_number => F32.nan()
+  }
+}
+
+// About a quarter of the cells are missing, and the others all differ.
+fn Case.value(self, index: Int) -> F64? {
+  if @cells[index] % 4 == 1 { none } else { F64(@cells[index]) + F64(index) / 64.0 }
+}
+
+fn Case.header(self, size: (Int, Int), first: (F64, F64), step: (F64, F64)) -> List<u8> {
+  var bytes = copy "OBLIQUE1".bytes
+  for count in [size.0, size.1] { bytes.put_le32(u32(count)) }
+  for degrees in [first.0, first.1, step.0, step.1] { bytes.put_le64(degrees.bits()) }
+  bytes.put_le32(@marker_value().bits())
+  bytes
+}
+
+pub fn Case.source_file(self) -> List<u8> {
+  first = (@region.west, @region.south)
+  var bytes = @header((width, height), first, (@region.east_step, @region.north_step))
+  missing = [@marker_value(), F32.nan(), F32.infinity(), -F32.infinity()]
+  for index in 0..width * height {
+    cell = if @value(index) is some(value) { F32(value) } else { missing[index % 4] }
+    bytes.put_le32(cell.bits())
+  }
+
+  bytes
+}
+
+// The textbook formulas, which are the same both ways apart from the pole's longitude.
+fn Case.in_source(self, longitude: F64, latitude: F64) -> (F64, F64) {
+  (before, after) = if @to == :geographic { (@pole_longitude, 0) } else { (0, @pole_longitude) }
+  east = (longitude - F64(before)).to_radians()
+  north = latitude.to_radians()
+  pole = F64(@pole_latitude).to_radians()
+  y = -east.sin() * north.cos()
+  x = pole.cos() * north.sin() - pole.sin() * north.cos() * east.cos()
+  z = pole.sin() * north.sin() + pole.cos() * north.cos() * east.cos()
+  (y.atan2(x).to_degrees() + F64(after), z.asin().to_degrees())
+}
+
+// Returns how many columns east of the first this longitude is. A seam counts as one column.
+fn Region.column_at(self, longitude: F64) -> F64? {
+  turn = 360.0 / @east_step
+  last = F64(width - 1)
+  x = ((longitude - @west) / @east_step).floor_mod(turn)
+  if x <= last { return x }
+  if @is_global { return last + (x - last) / (turn - last) }
+  if x <= last + 0.5 { last } else if x >= turn - 0.5 { 0.0 } else { none }
+}
+
+type Candidate { value: F64?, weight: F64, distance: F64 }
+
+// Returns every source cell as seen from this point, or none if the point is outside them all.
+fn Case.candidates(self, longitude: F64, latitude: F64) -> List<Candidate>? {
+  region = @region
+  x = try region.column_at(longitude)
+  var y = (latitude - region.south) / region.north_step + 0.5
+  if y < 0.0 or y > F64(height) { return none }
+
+  y = (y - 0.5).clamp(0.0, F64(height - 1))
+  List.filled_by(width * height, index => {
+    (column, row) = (index % width, index / width)
+    apart = (x - F64(column)).abs()
+    across = if region.is_global { min(apart, F64(width) - apart) } else { apart }
+    down = (y - F64(row)).abs()
+    weight = max(1.0 - across, 0.0) * max(1.0 - down, 0.0)
+    Candidate { value: @value(index), weight, distance: across.hypot(down) }
+  })
+}
+
+fn Case.expected(self, longitude: F64, latitude: F64) -> F64? {
+  (source_longitude, source_latitude) = @in_source(longitude, latitude)
+  by_distance = (try @candidates(source_longitude, source_latitude)).sorted_by(it => it.distance)
+  if @method == :nearest and by_distance[0].value is some(value) { return value }
+
+  needed = by_distance.filter(cell => cell.weight > 0.0)
+  if @method == :bilinear and needed.all(cell => cell.value is not none) {
+    return needed.sum(cell => cell.weight * (cell.value else panic("all are valid")))
+  }
+
+  if @fallback == :missing { return none }
+  (try by_distance.first_where(cell => cell.value is not none and cell.distance < 1.0)).value
+}
+
+// Checks a whole target file of 15 by 9 cells, and returns how many of them are missing.
+pub fn Case.expect_target(self, file: [u8]) -> Int {
+  expect file.size == 52 + 4 * 15 * 9
+  expect file[..52] == @header((15, 9), target_first, target_step)
+
+  var missing = 0
+  for index in 0..15 * 9 {
+    bits = file.le32(52 + 4 * index) else panic("the file has every cell")
+    longitude = target_first.0 + F64(index % 15) * target_step.0
+    latitude = target_first.1 + F64(index / 15) * target_step.1
+    if @expected(longitude, latitude) is some(value) {
+      expect F64(F32.from_bits(bits)).is_near(value, 1e-4)
+    } else {
+      expect bits == @marker_value().bits()
+      missing += 1
+    }
+  }
+
+  missing
+}
