@@ -43,6 +43,21 @@ test "blocks are read on demand, and the least recently used one is evicted" {
   }
 }
 
+test "the cache keeps as many blocks as fit in the budget, and no more" {
+  // Rows of 256K are a block each.
+  step = Point { longitude: 0.001, latitude: 1.0 }
+  var bytes = Header { grid: Grid(1 << 16, 4, step, step), marker: 41.0 }.encode()
+  bytes.grow_by(1 << 20, 0)
+  Fs.files["wide"] = bytes
+  file = io.open("wide")
+
+  for (budget, blocks_read) in [(1 << 20, 4), ((1 << 20) - 1, 8)] {
+    var source = Source(file, budget)
+    for visit in 0..8 { _ = source.cell(0, visit % 4) }
+    expect source.blocks_read == blocks_read
+  }
+}
+
 test "neighbors may come from two blocks, and from both sides of the seam" {
   file = open_numbered()
   var source = Source(file, 2 * row_size)

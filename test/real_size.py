@@ -36,7 +36,7 @@ def cells(path):
 
 def reproject(arguments):
     command = [os.environ["PROGRAM"], *arguments.split(), *GRID.split()]
-    return subprocess.run(command, check=True, stdout=subprocess.PIPE).stdout
+    return subprocess.run(command, check=True, capture_output=True)
 
 
 write_field("field")
@@ -47,8 +47,11 @@ assert contents("same") == contents("field")
 
 # The smallest budget, which holds two rows, gives the same file as one that holds the whole source.
 reproject("field rotated --to rotated --pole -162,39.25")
-piped = reproject(f"field /dev/stdout --to rotated --pole -162,39.25 --cache {2 * 4 * WIDTH}")
-assert piped == contents("rotated")
+piped = reproject(f"field /dev/stdout --to rotated --pole -162,39.25 --cache {8 * WIDTH} --stats")
+assert piped.stdout == contents("rotated")
+
+# Even then, each of the seven batches reads a row at most once.
+assert int(piped.stderr.split()[-1]) <= 7 * HEIGHT, piped.stderr
 
 # On the way back, only interpolation is lost. That's most in the half cell around a pole, where
 # the field changes by up to 0.0013.
