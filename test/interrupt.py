@@ -13,11 +13,14 @@ pathlib.Path("out").write_text("earlier")
 before = set(os.listdir())
 
 arguments = "in out --to rotated --pole 0,0 --size 20000x10000 --first 0,-50 --step 0.01,0.01"
-run = subprocess.Popen([os.environ["PROGRAM"], *arguments.split()])
-while set(os.listdir()) == before and run.poll() is None:
-    time.sleep(0.01)
+for stop in [signal.SIGINT, signal.SIGTERM, signal.SIGHUP]:
+    # A run would inherit a signal that's ignored here, as one is under nohup.
+    signal.signal(stop, signal.SIG_DFL)
+    run = subprocess.Popen([os.environ["PROGRAM"], *arguments.split()])
+    while set(os.listdir()) == before and run.poll() is None:
+        time.sleep(0.01)
 
-run.terminate()
-assert run.wait() == -signal.SIGTERM
-assert set(os.listdir()) == before
-assert pathlib.Path("out").read_text() == "earlier"
+    run.send_signal(stop)
+    assert run.wait() == -stop, stop
+    assert set(os.listdir()) == before, stop
+    assert pathlib.Path("out").read_text() == "earlier", stop
