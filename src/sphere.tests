@@ -61,3 +61,28 @@ test "a rotation and its inverse return points at and beside the poles" (pole: P
     }
   }
 }
+
+test "a center that's past a pole, or many turns east, comes back too" (pole: Place) {
+  rotation = Rotation.to_geographic(pole.point())
+  for longitude in [0.123456789, 725.3, 359_999_999_917.25] {
+    for latitude in [-91.8, -90.000001, 33.3, 90.000001, 91.8] {
+      // The same place, in the ranges that the haversine formula needs.
+      east = longitude.floor_mod(360.0)
+      is_past = latitude.abs() > 90.0
+      place = if is_past {
+        at(east + 180.0, F64(180.0).copysign(latitude) - latitude)
+      } else {
+        at(east, latitude)
+      }
+
+      back = rotation.inverse().apply(rotation.apply(at(longitude, latitude)))
+      expect degrees_apart(back, place) <= 1e-9
+    }
+  }
+}
+
+test "a pole and a point may have any digits" (pole: Point, point: Point) {
+  if [pole, point].all(it => it.longitude.abs() <= 360.0 and it.latitude.abs() <= 90.0) {
+    expect_round_trip(Rotation.to_geographic(pole), point)
+  }
+}
