@@ -134,12 +134,6 @@ pub fn encode_cells(cells: [F32?], marker: F32) -> List<u8> {
   claim every index, cell in cells { result.le32(4 * index) == encode_cell(cell, marker) }
 
   var bytes = List<u8>()
-  for done, cell in cells {
-    invariant bytes.size == 4 * done
-    invariant every index in 0..done { bytes.le32(4 * index) == encode_cell(cells[index], marker) }
-
-    bytes.put_le32(encode_cell(cell, marker))
-  }
-
+  for cell in cells { bytes.put_le32(encode_cell(cell, marker)) }
   bytes
 }

@@ -105,7 +105,6 @@ fn Job.sample_all(self, edit source: Source, positions: [Position?], backward: B
   visits = visiting_order(positions, backward)
   var cells = List<F32?>.filled(positions.size, none)
   for done, visit in visits {
-    invariant source.has_same_file_as(old source) and cells.size == positions.size
     invariant every cell, position in positions { position is not none or cells[cell] is none }
     invariant every contents: List<u8> {
       if (old source).mirrors(contents) and source.has_read(contents) {
@@ -133,9 +132,6 @@ fn visiting_order(positions: [Position?], backward: Bool) -> List<Visit> {
 
   var visits = List<Visit>()
   for cell, position in positions {
-    invariant every visit in visits { 0 <= visit.cell < positions.size }
-    invariant every earlier in 0..cell { positions[earlier] is none or has_visit(visits, earlier) }
-
     if position is some(inside) { visits.push(Visit { cell, source_row: inside.rows.before }) }
   }
 

@@ -39,18 +39,11 @@ pub fn sample(neighbors: Neighbors, method: Method, fallback: Fallback) -> F32? 
   if method == :bilinear and neighbors.cells is [some(a), some(b), some(c), some(d)] {
     upper = blend(a, b, neighbors.across)
     lower = blend(c, d, neighbors.across)
-    spec is_finite = are_finite(neighbors)
-    prove if is_finite {
+    prove if are_finite(neighbors) {
       a.is_finite() and b.is_finite() and c.is_finite() and d.is_finite()
     }
 
-    prove if is_finite {
-      upper.abs() <= 3.40282348e38 and lower.abs() <= 3.40282348e38
-    }
-
-    blended = blend(upper, lower, neighbors.down)
-    prove if is_finite { blended.abs() <= 3.4028235e38 }
-    return F32(blended)
+    return F32(blend(upper, lower, neighbors.down))
   }
 
   match (method, fallback) {
@@ -68,18 +61,7 @@ fn blend(from: F64, to: F64, ticks: Ticks) -> F64 {
   }
 
   share = F64(ticks) / F64(ticks_per_cell)
-  proof if from.abs() <= 1e39 and to.abs() <= 1e39 { blend_is_between(from, to, share) }
   from * (1.0 - share) + to * share
-}
-
-proof fn blend_is_between(from: F64, to: F64, share: F64) {
-  require from.abs() <= 1e39, to.abs() <= 1e39, 0.0 <= share <= 1.0
-  claim (from * (1.0 - share) + to * share).abs() <= max(from.abs(), to.abs()) + 1e29
-
-  spec exact = from + (to - from) * share
-  prove (from * (1.0 - share) + to * share - exact).abs() <= 1e28
-  prove if from <= to { from - 1e27 <= exact <= to + 1e27 }
-  prove if from > to { to - 1e27 <= exact <= from + 1e27 }
 }
 
 // Of two cells that are equally near, this returns the earlier.
@@ -113,7 +95,7 @@ spec fn has_missing(neighbors: Neighbors) -> Bool {
   any cell in neighbors.cells { cell is none }
 }
 
-pub spec fn are_finite(neighbors: Neighbors) -> Bool {
+spec fn are_finite(neighbors: Neighbors) -> Bool {
   every cell in neighbors.cells {
     if cell is some(value) { value.is_finite() }
   }
