@@ -26,7 +26,14 @@ claim before Job.run(job, _, _, _) {
   any cli.read<Options>(_, _, _, _, _) returned chosen { chosen.asks_for(job) }
 }
 
+// No file is touched outside convert, which is given SOURCE and TARGET in that order.
 claim never uses files except [convert]
+
+claim before convert(source_path, target_path, _, _) {
+  any cli.read<Options>(_, _, _, _, _) returned chosen {
+    identical(source_path, chosen.source.path()) and identical(target_path, chosen.target.path())
+  }
+}
 
 data Stats { missing_cells: Int, blocks_read: Int }
 
@@ -36,6 +43,13 @@ fn convert(source_path: Path, target_path: Path, job: Job, budget: Size) -> Stat
   claim before io.save_or_print(out, _) {
     identical(out, some(target_path)) and any io.is_same_file(first, second) returned same {
       identical(first, source_path) and identical(second, target_path) and not same
+    }
+  }
+
+  // The job's claims are about a source that mirrors its file, and this one does.
+  claim before Job.run(_, source, _, _) {
+    every contents: List<u8> {
+      if source.has_read(contents) { source.mirrors(contents) }
     }
   }
 

@@ -49,7 +49,7 @@ pub spec fn Source.has_read(self, contents: [u8]) -> Bool { io.holds(@file.name,
 
 // `budget` is the most bytes of blocks to keep.
 pub fn Source.new(file: io.File, budget: Size) -> Source {
-  claim if succeeds { result.budget == budget }
+  claim if succeeds { result.budget == budget and result.file.name == file.name }
   claim every contents: List<u8> {
     if succeeds and io.holds(file.name, contents) { result.mirrors(contents) }
   }
