@@ -53,20 +53,39 @@ Everything is little-endian. The file doesn't say which coordinates it's in.
 
 ## What's proved, and what's tested
 Proved:
+- The run uses the budget, method, fallback, direction, pole and target grid that were read from the
+  command line.
 - Each row is in the range of the block that the block index names, and of no other block.
 - A wrapped column is from zero to the width minus one, and a whole number of turns from where it
-  was. Every cell that's chosen for sampling is inside the source.
+  was.
+- The cells that are chosen for a point are inside the source, and adjacent. The last column is
+  blended with the first only if the gap between them is at most 1.01 steps.
+- Those are the cells around the point, whose place among them is right to 1e-5 of a cell, in a seam
+  too. A point within 0.499 of a cell of the outer centers is inside the source, and one that's more
+  than 0.511 beyond them is outside. This leaves out a source with a step or a seam under 1e-6
+  degrees, and a point with an angle beyond 360 degrees, which a rotation shouldn't give.
 - A cell is read as missing exactly when it's the marker, a NaN or an infinity.
-- If one of the four cells around a point is missing, sampling blends nothing. It gives an exact copy
-  of the nearest valid one of them, or gives a missing result, just as `--fallback` says.
+- If one of the four cells around a point is missing, nothing is blended. What's written is an exact
+  copy of the nearest valid one of them, or the marker, just as `--fallback` says.
+- The marker is written exactly when a result is missing, and any other result reads back as valid.
+- A run that succeeds gives the target's header and then every cell in order, each sampled from what
+  the source file holds at its position. So the budget never changes the results. This supposes that
+  the source doesn't change meanwhile, and it ends where the bytes are passed on to be saved.
 - The blocks in the cache never add up to more than the budget. A block that's being read is extra.
-- A rotation matrix and then its inverse return a direction to within 1e-12 along each axis. This
-  relies on the matrix being orthonormal, which is checked on every run.
+- Only TARGET is saved, and only after the system has said that it isn't the same file as SOURCE.
+- A rotation matrix and then its inverse return a direction to within 1e-12 along each axis.
+
+Checked on every run:
+- The rotation matrix is orthonormal, which that last proof relies on.
+- The source's size and modification time are the same at the end as at the start.
 
 Only tested:
 - The whole round trip, from degrees to degrees, returns a cell center to within **1e-9 degrees of
   arc**. The sines and arctangents in it aren't proved.
-- Finding the right four cells, fetching them through the cache, the bilinear weights and writing
-  the result. Whole runs are compared with a slow, independent model, under many budgets.
-- Damaged files and wrong options are refused. After a failure, a kill or a power loss, the target
-  file is the old one or the complete new one, and the source is never the target.
+- Working out a target cell's center, rotating it the right way, and the bilinear formula. Whole
+  runs are compared with a slow, independent model, in both directions and under many budgets.
+- The 1% of a cell that's allowed at a pole.
+- Reading the options from their text, their defaults, and the counts that `--stats` prints.
+- That a valid run succeeds. The proofs say nothing of what a run that panics would have given.
+- Damaged files and wrong options are refused. After a failure, a signal, a kill or a power loss, the
+  target file is the old one or the complete new one.
