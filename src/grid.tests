@@ -99,6 +99,9 @@ test "a source covers a pole only if its edge is within 1% of a cell of it" {
     expect (grid.rows_at(north * 90.0) is not none) == is_covered
   }
 
+  // The whole cap is covered, and not just the pole itself.
+  expect Grid(1, 1, at(0.0, north * 88.982), at(360.0, step)).rows_at(north * 89.99) == on(0)
+
   // Away from the pole, the rim is still just half a cell.
   expect Grid(1, 1, at(0.0, north * 88.9), at(360.0, step)).rows_at(north * 89.91) is none
 }
