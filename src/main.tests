@@ -91,6 +91,22 @@ test "--fallback chooses what a missing neighbor gives" with scenarios {
   })
 }
 
+test "in the source's rim, the fallback still reaches less than one cell" with scenarios {
+  with_globe(() => {
+    cells: List<F32> = [marker, 2.0, 3.0, 4.0]
+    write_file("in", raster_of(Grid(2, 2, at(0.0, 0.0), at(1.0, 1.0)), cells))
+    method = "--method {each("bilinear", "nearest")}"
+
+    // The nearest valid cell is 1.05 cells from these points.
+    expect value_at("-0.45,0.05", method) == marker
+    expect value_at("0.05,-0.45", method) == marker
+
+    // It's 0.96 from these.
+    expect value_at("-0.45,0.15", method) == 3.0
+    expect value_at("0.15,-0.45", method) == 2.0
+  })
+}
+
 test "any command line gives the model's file" (case: Case, extra_budget: u8) with scenarios {
   arguments = [
     "in out --to {case.to.name} --pole {case.pole_longitude},{case.pole_latitude} --size 15x9",
