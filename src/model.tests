@@ -79,14 +79,20 @@ fn Case.in_source(self, longitude: F64, latitude: F64) -> (F64, F64) {
   (y.atan2(x).to_degrees() + F64(after), z.asin().to_degrees())
 }
 
-// Returns how many columns east of the first this longitude is. A seam counts as one column.
+// Returns how many columns east of the first this longitude is, which is negative in the western
+// rim. A seam counts as one column.
 fn Region.column_at(self, longitude: F64) -> F64? {
   turn = 360.0 / @east_step
   last = F64(width - 1)
   x = ((longitude - @west) / @east_step).floor_mod(turn)
   if x <= last { return x }
   if @is_global { return last + (x - last) / (turn - last) }
-  if x <= last + 0.5 { last } else if x >= turn - 0.5 { 0.0 } else { none }
+  if x <= last + 0.5 { x } else if x >= turn - 0.5 { x - turn } else { none }
+}
+
+fn Region.columns_apart(self, from: F64, to: F64) -> F64 {
+  apart = (from - to).abs()
+  if @is_global { min(apart, F64(width) - apart) } else { apart }
 }
 
 type Candidate { value: F64?, weight: F64, distance: F64 }
@@ -95,17 +101,18 @@ type Candidate { value: F64?, weight: F64, distance: F64 }
 fn Case.candidates(self, longitude: F64, latitude: F64) -> List<Candidate>? {
   region = @region
   x = try region.column_at(longitude)
-  var y = (latitude - region.south) / region.north_step + 0.5
-  if y < 0.0 or y > F64(height) { return none }
+  y = (latitude - region.south) / region.north_step
+  if y < -0.5 or y > F64(height) - 0.5 { return none }
 
-  y = (y - 0.5).clamp(0.0, F64(height - 1))
+  // In the rim, the edge cells have all the weight. A distance is always from the point itself.
+  inner_x = if region.is_global { x } else { x.clamp(0.0, F64(width - 1)) }
+  inner_y = y.clamp(0.0, F64(height - 1))
   List.filled_by(width * height, index => {
-    (column, row) = (index % width, index / width)
-    apart = (x - F64(column)).abs()
-    across = if region.is_global { min(apart, F64(width) - apart) } else { apart }
-    down = (y - F64(row)).abs()
-    weight = max(1.0 - across, 0.0) * max(1.0 - down, 0.0)
-    Candidate { value: @value(index), weight, distance: across.hypot(down) }
+    (column, row) = (F64(index % width), F64(index / width))
+    across = max(1.0 - region.columns_apart(inner_x, column), 0.0)
+    down = max(1.0 - (inner_y - row).abs(), 0.0)
+    distance = region.columns_apart(x, column).hypot(y - row)
+    Candidate { value: @value(index), weight: across * down, distance }
   })
 }
 
