@@ -55,11 +55,21 @@ pub fn Grid.center(self, column: Int, row: Int) -> Point {
   }
 }
 
+// The rim is the outer half of an edge cell, and beside a pole it has the slack too.
+const widest_rim = half_cell + slack_ticks
+
 pub type Ticks = Int where 0 <= it < ticks_per_cell
+pub type RimTicks = Int where 0 <= it <= widest_rim
+
+// Ticks from a center toward the next one. In the rim there's no next one, and it's negative.
+pub type Offset = Int where -widest_rim <= it < ticks_per_cell
 
 // A place along one axis, which is `ticks` past the center of `before`, on the way to `after`.
-// On a center, both are the same cell, so a span only names cells that are needed.
-pub data Span { before: Index, after: Index, ticks: Ticks }
+// On a center, both are the same cell, so a span only names cells that are needed. In the rim, both
+// are the edge cell, and the place is `beyond` its center.
+pub data Span { before: Index, after: Index, ticks: Ticks, beyond: RimTicks = 0 }
+
+pub fn Span.offset(self) -> Offset { @ticks - @beyond }
 
 pub data Position { columns: Span, rows: Span }
 
@@ -71,8 +81,7 @@ pub fn wrap_column(column: Int, width: Count) -> Index {
   column.floor_mod(width)
 }
 
-// Returns none if the point is in no cell. A point in the outer half of an edge cell is moved in to
-// that cell's center line, since there's nothing beyond it to blend with.
+// Returns none if the point is in no cell.
 pub fn Grid.locate(self, point: Point) -> Position? {
   claim if result is some(position) {
     position.columns.before < @width
@@ -89,8 +98,8 @@ pub fn Grid.locate(self, point: Point) -> Position? {
   // The position is where the point is, and only a point outside the grid has none.
   claim if @is_resolvable() and point.longitude.abs() <= 360.0 and point.latitude.abs() <= 360.0 {
     if result is some(position) {
-      @is_at_row(position.rows.place(), point.latitude)
-        and @is_at_column(position.columns.place(), @degrees_east(point))
+      @is_at_row(position.rows, point.latitude)
+        and @is_at_column(position.columns, @degrees_east(point))
     } else {
       not (@covers_row(point.latitude) and @covers_column(@degrees_east(point)))
     }
@@ -107,11 +116,7 @@ fn Grid.locate_row(self, latitude: F64) -> Span? {
   spec is_precise = @is_resolvable() and latitude.abs() <= 360.0
   claim if result is some(rows) { @are_adjacent_rows(rows) }
   claim if is_precise {
-    if result is some(rows) {
-      @is_at_row(rows.place(), latitude)
-    } else {
-      not @covers_row(latitude)
-    }
+    if result is some(rows) { @is_at_row(rows, latitude) } else { not @covers_row(latitude) }
   }
 
   row = (latitude - @first.latitude) / @step.latitude
@@ -122,15 +127,22 @@ fn Grid.locate_row(self, latitude: F64) -> Span? {
 
   // A grid that all but reaches a pole covers it.
   is_polar = latitude.abs() >= 90.0 - slack * @step.latitude.abs()
-  margin = if is_polar { half_cell + slack_ticks } else { half_cell }
+  margin = if is_polar { widest_rim } else { half_cell }
   if ticks < -margin or ticks > last + margin { return none }
 
   inside = ticks.clamp(0, last)
+  spec inside_row = row.clamp(0.0, F64(@height - 1))
+  prove if is_precise {
+    (in_cells(ticks - inside) - (row - inside_row)).abs() <= 6e-6
+  }
+
+  prove if is_precise { is_near((ticks - inside).abs(), (row - inside_row).abs()) }
   prove inside / ticks_per_cell * ticks_per_cell + inside % ticks_per_cell == inside
   Span {
     before: inside / ticks_per_cell,
     after: inside.ceil_div(ticks_per_cell),
     ticks: inside % ticks_per_cell,
+    beyond: (ticks - inside).abs(),
   }
 }
 
@@ -138,14 +150,10 @@ fn Grid.locate_row(self, latitude: F64) -> Span? {
 fn Grid.locate_column(self, east: F64) -> Span? {
   claim if result is some(columns) { @are_adjacent_columns(columns) }
   claim if @is_resolvable() and 0.0 <= east <= 360.0 {
-    if result is some(columns) {
-      @is_at_column(columns.place(), east)
-    } else {
-      not @covers_column(east)
-    }
+    if result is some(columns) { @is_at_column(columns, east) } else { not @covers_column(east) }
   }
 
-  ticks = try @ticks_east(east)
+  ticks = @ticks_east(east) else return @locate_in_rim(east)
   columns = Span {
     before: wrap_column(ticks.floor_div(ticks_per_cell), @width),
     after: wrap_column(ticks.ceil_div(ticks_per_cell), @width),
@@ -157,14 +165,16 @@ fn Grid.locate_column(self, east: F64) -> Span? {
   columns
 }
 
-// Converts degrees east of the first column, from 0 to 360, to ticks.
+// Converts degrees east of the first column, from 0 to 360, to ticks. Returns none for a point that
+// isn't between two adjacent columns.
 fn Grid.ticks_east(self, degrees: F64) -> Int? {
   spec is_precise = @is_resolvable() and 0.0 <= degrees <= 360.0
   spec full_turn = @width * ticks_per_cell
   claim if result is some(ticks) { @is_global() or 0 <= ticks <= full_turn - ticks_per_cell }
-  claim if is_precise and result is none { not @covers_column(degrees) }
+  claim if is_precise { (result is none) == @is_in_real_gap(degrees) }
   claim if is_precise and result is some(ticks) {
-    0 <= ticks <= full_turn and @is_at_column(if ticks == full_turn { 0 } else { ticks }, degrees)
+    0 <= ticks <= full_turn
+      and @is_among_columns(if ticks == full_turn { 0 } else { ticks }, degrees)
   }
 
   last = (@width - 1) * ticks_per_cell
@@ -184,28 +194,49 @@ fn Grid.ticks_east(self, degrees: F64) -> Int? {
   // The point is in the gap that leads east from the last column around to the first.
   gap = 360.0 - extent
   is_global = gap <= (1.0 + slack) * @step.longitude
-  if is_global {
-    share = (degrees - extent) / gap
-    prove if is_precise { gap >= 1e-6 }
-    prove if is_precise { 0.0 <= share <= 1.0 + 1e-12 }
-    ticks = try to_ticks(share)
-    prove if is_precise { 0 <= ticks <= ticks_per_cell }
-    prove if is_precise { is_near(last + ticks, F64(@width - 1) + share) }
-    prove if is_precise and ticks == ticks_per_cell { share >= 1.0 - 1e-5 }
-    return last + ticks
-  }
+  if not is_global { return none }
 
-  if @is_within_half_a_column(degrees - extent) { return last }
-  if @is_within_half_a_column(360.0 - degrees) { return 0 }
-  none
+  share = (degrees - extent) / gap
+  prove if is_precise { gap >= 1e-6 }
+  prove if is_precise { 0.0 <= share <= 1.0 + 1e-12 }
+  ticks = try to_ticks(share)
+  prove if is_precise { 0 <= ticks <= ticks_per_cell }
+  prove if is_precise { is_near(last + ticks, F64(@width - 1) + share) }
+  prove if is_precise and ticks == ticks_per_cell { share >= 1.0 - 1e-5 }
+  last + ticks
 }
 
-fn Grid.is_within_half_a_column(self, degrees: F64) -> Bool {
-  claim if @is_resolvable() and 0.0 <= degrees <= 360.0 {
-    if result { degrees / @step.longitude <= 0.501 } else { degrees / @step.longitude > 0.499 }
+// Places a point that's past the last column of a grid that isn't global.
+fn Grid.locate_in_rim(self, east: F64) -> Span? {
+  claim if result is some(columns) {
+    columns.before < @width and columns.after == columns.before and columns.ticks == 0
   }
 
-  to_ticks(degrees / @step.longitude) is some(ticks) and ticks <= half_cell
+  claim if @is_resolvable() and 0.0 <= east <= 360.0 and @is_in_real_gap(east) {
+    if result is some(columns) { @is_in_rim(columns, east) } else { not @covers_column(east) }
+  }
+
+  last = @width - 1
+  if @ticks_into_rim(east - F64(last) * @step.longitude) is some(beyond) {
+    return Span { before: last, after: last, ticks: 0, beyond }
+  }
+
+  Span { before: 0, after: 0, ticks: 0, beyond: try @ticks_into_rim(360.0 - east) }
+}
+
+// Converts degrees from an outer column's center to ticks, if that's within half a column.
+fn Grid.ticks_into_rim(self, degrees: F64) -> RimTicks? {
+  spec columns = degrees / @step.longitude
+  claim if @is_resolvable() and 0.0 <= degrees <= 360.0 {
+    if result is some(ticks) {
+      columns <= 0.501 and is_near(ticks, columns)
+    } else {
+      columns > 0.499
+    }
+  }
+
+  ticks = try to_ticks(degrees / @step.longitude)
+  if ticks <= half_cell { RimTicks(ticks) } else { none }
 }
 
 // Returns none for a distance that overflows, which is far outside any grid.

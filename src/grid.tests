@@ -4,6 +4,11 @@ fn on(cell: Index) -> Span { Span { before: cell, after: cell, ticks: 0 } }
 
 fn halfway(before: Index, after: Index) -> Span { Span { before, after, ticks: 1 << 23 } }
 
+// The place that's this many cells outside an edge cell's center.
+fn beside(edge: Index, cells: F64) -> Span {
+  Span { ..on(edge), beyond: (cells * 16_777_216.0).round().to_int() else panic("it's small") }
+}
+
 fn Grid.columns_at(self, longitude: F64) -> Span? {
   @locate(at(longitude, @first.latitude))?.columns
 }
@@ -34,8 +39,8 @@ test "a global grid may have an inexact step, or repeat its first column" {
 test "a regional grid may cross the dateline, and ends half a cell past its outer centers" {
   pacific = Grid(3, 1, at(170.0, 0.0), at(10.0, 10.0))
   expect pacific.columns_at(-175.0) == halfway(1, 2)
-  expect pacific.columns_at(165.0) == on(0)
-  expect pacific.columns_at(-165.0) == on(2)
+  expect pacific.columns_at(165.0) == beside(0, 0.5)
+  expect pacific.columns_at(-165.0) == beside(2, 0.5)
   expect pacific.columns_at(each(164.99, -164.99, 0.0)) is none
 }
 
@@ -51,9 +56,9 @@ test "a grid is global only if its gap is at most 1.01 steps" {
 
   regional = with_gap(each(1.0101, 1.1, 1.5, 2.0))
   (step, last) = (regional.step.longitude, regional.center(9, 0).longitude)
-  expect regional.columns_at(last + 0.499 * step) == on(9)
+  expect regional.columns_at(last + 0.499 * step) == beside(9, 0.499)
   expect regional.columns_at(each(last + 0.501 * step, -0.501 * step)) is none
-  expect regional.columns_at(-0.499 * step) == on(0)
+  expect regional.columns_at(-0.499 * step) == beside(0, 0.499)
 }
 
 test "a seam is weighed by its own width, and not by the step" {
@@ -74,8 +79,8 @@ test "the last center of a very wide regional grid needs no other column" {
 test "rows may run from north to south, and never wrap" {
   grid = Grid(1, 3, at(0.0, 60.0), at(10.0, -10.0))
   expect grid.rows_at(45.0) == halfway(1, 2)
-  expect grid.rows_at(65.0) == on(0)
-  expect grid.rows_at(35.0) == on(2)
+  expect grid.rows_at(65.0) == beside(0, 0.5)
+  expect grid.rows_at(35.0) == beside(2, 0.5)
   expect grid.rows_at(each(65.01, 34.99, -90.0)) is none
 }
 
@@ -86,8 +91,8 @@ test "a regional grid that reaches a pole has it at every longitude" {
 
 test "a global grid with an inexact step has no hole at a pole" {
   grid = Grid(1, 540, at(0.0, -89.833333), at(360.0, 0.333333))
-  expect grid.rows_at(90.0) == on(539)
-  expect grid.rows_at(-90.0) == on(0)
+  expect grid.rows_at(90.0) == beside(539, 0.5005385)
+  expect grid.rows_at(-90.0) == beside(0, 0.5000015)
   expect Grid(1, 1, at(0.0, 89.4), at(360.0, 1.0)).rows_at(90.0) is none
 }
 
@@ -100,7 +105,8 @@ test "a source covers a pole only if its edge is within 1% of a cell of it" {
   }
 
   // The whole cap is covered, and not just the pole itself.
-  expect Grid(1, 1, at(0.0, north * 88.982), at(360.0, step)).rows_at(north * 89.99) == on(0)
+  expect Grid(1, 1, at(0.0, north * 88.982), at(360.0, step)).rows_at(north * 89.99)
+    == beside(0, 0.504)
 
   // Away from the pole, the rim is still just half a cell.
   expect Grid(1, 1, at(0.0, north * 88.9), at(360.0, step)).rows_at(north * 89.91) is none

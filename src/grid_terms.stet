@@ -36,24 +36,38 @@ spec fn Grid.degrees_east(self, point: Point) -> F64 {
 }
 
 // The rim is half a cell, and another hundredth beside a pole.
-spec fn Grid.is_at_row(self, place: Int, latitude: F64) -> Bool {
+spec fn Grid.is_at_row(self, rows: Span, latitude: F64) -> Bool {
   row = (latitude - @first.latitude) / @step.latitude
-  -0.511 <= row <= F64(@height) - 0.489 and is_near(place, row.clamp(0.0, F64(@height - 1)))
+  inside = row.clamp(0.0, F64(@height - 1))
+  -0.511 <= row <= F64(@height) - 0.489
+    and is_near(rows.place(), inside)
+    and is_near(rows.beyond, (row - inside).abs())
 }
 
 spec fn Grid.covers_row(self, latitude: F64) -> Bool {
   -0.499 <= (latitude - @first.latitude) / @step.latitude <= F64(@height) - 0.501
 }
 
-spec fn Grid.is_at_column(self, place: Int, east: F64) -> Bool {
-  if east <= @extent() { return is_near(place, east / @step.longitude) }
-  if @is_global() {
-    share = (east - @extent()) / @gap()
-    return is_near(place, F64(@width - 1) + share) or (place == 0 and share >= 1.0 - 1e-5)
-  }
+spec fn Grid.is_at_column(self, columns: Span, east: F64) -> Bool {
+  if @is_in_real_gap(east) { return @is_in_rim(columns, east) }
+  @is_among_columns(columns.place(), east) and columns.beyond == 0
+}
 
-  (place == (@width - 1) * ticks_per_cell and (east - @extent()) / @step.longitude <= 0.501)
-    or (place == 0 and (360.0 - east) / @step.longitude <= 0.501)
+spec fn Grid.is_in_real_gap(self, east: F64) -> Bool { east > @extent() and not @is_global() }
+
+spec fn Grid.is_among_columns(self, place: Int, east: F64) -> Bool {
+  if east <= @extent() { return is_near(place, east / @step.longitude) }
+  share = (east - @extent()) / @gap()
+  is_near(place, F64(@width - 1) + share) or (place == 0 and share >= 1.0 - 1e-5)
+}
+
+spec fn Grid.is_in_rim(self, columns: Span, east: F64) -> Bool {
+  columns.is_beside(@width - 1, (east - @extent()) / @step.longitude)
+    or columns.is_beside(0, (360.0 - east) / @step.longitude)
+}
+
+spec fn Span.is_beside(self, edge: Int, cells: F64) -> Bool {
+  @before == edge and @ticks == 0 and cells <= 0.501 and is_near(@beyond, cells)
 }
 
 spec fn Grid.covers_column(self, east: F64) -> Bool {

@@ -1,5 +1,5 @@
 // Works out a value from the source cells around a point.
-import ./grid { Ticks, ticks_per_cell }
+import ./grid { Offset, ticks_per_cell }
 
 pub type Method = bilinear | nearest
 
@@ -7,8 +7,8 @@ pub type Method = bilinear | nearest
 pub type Fallback = nearest | missing
 
 // The four cells around a point, row by row, with none for a missing one. The point is `across`
-// and `down` from the first. Where either is 0, the cells on that line are given twice.
-pub data Neighbors { cells: [F32?; 4], across: Ticks, down: Ticks }
+// and `down` from the first. Where either is 0 or less, the cells on that line are given twice.
+pub data Neighbors { cells: [F32?; 4], across: Offset, down: Offset }
 
 // Any cell that's less than this away is one of the four, so the nearest valid cell among them is
 // the nearest in the whole source.
@@ -54,13 +54,13 @@ pub fn sample(neighbors: Neighbors, method: Method, fallback: Fallback) -> F32? 
 }
 
 // Unlike `from + (to - from) * share`, this keeps a small value's digits beside a huge one.
-fn blend(from: F64, to: F64, ticks: Ticks) -> F64 {
+fn blend(from: F64, to: F64, offset: Offset) -> F64 {
   // Rounding can take it past its ends, but by far less than the last digit of the largest F32.
   claim if from.abs() <= 1e39 and to.abs() <= 1e39 {
     result.abs() <= max(from.abs(), to.abs()) + 1e29
   }
 
-  share = F64(ticks) / F64(ticks_per_cell)
+  share = F64(max(offset, 0)) / F64(ticks_per_cell)
   from * (1.0 - share) + to * share
 }
 

@@ -87,7 +87,7 @@ pub fn Source.neighbors(edit self, position: Position) -> Neighbors {
     @cell(columns.after, rows.after),
   ]
 
-  Neighbors { cells, across: columns.ticks, down: rows.ticks }
+  Neighbors { cells, across: columns.offset(), down: rows.offset() }
 }
 
 // Returns none for a missing cell.
@@ -139,5 +139,5 @@ pub spec fn neighbors_in(contents: [u8], header: Header, position: Position) -> 
     header.cell_in(contents, columns.after, rows.after),
   ]
 
-  Neighbors { cells, across: columns.ticks, down: rows.ticks }
+  Neighbors { cells, across: columns.ticks - columns.beyond, down: rows.ticks - rows.beyond }
 }
