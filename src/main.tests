@@ -60,6 +60,16 @@ test "with no rotation, the same grid gives the same file" with scenarios {
   })
 }
 
+test "a row that an inexact step takes past a pole keeps its data" with scenarios {
+  // The second step is 0.1 as a 32-bit float has it, which puts the last row at 90.000000003.
+  step = each(0.1, 0.10000000149)
+  cells: List<F32> = [1.0, 2.0, 3.0, 4.0, 5.0, 5.0]
+  with_globe(() => {
+    write_file("in", raster_of(Grid(2, 3, at(10.0, 89.8), at(1.0, step)), cells))
+    expect cells_from("{unrotated} --size 2x3 --first 10,89.8 --step 1,{step}") == cells
+  })
+}
+
 test "--to chooses the direction of the rotation" with scenarios {
   with_globe(() => {
     expect cells_from("--to geographic --pole -90,90 {globe_grid}")[..4] == [4.0, 1.0, 2.0, 3.0]
