@@ -49,6 +49,9 @@ pub fn Grid.new(width: Count, height: Count, first: Point, step: Point) -> Grid 
 }
 
 pub fn Grid.center(self, column: Int, row: Int) -> Point {
+  // A rotation would take a latitude past a pole to the opposite meridian.
+  claim if 0 <= row < @height { result.latitude.abs() <= 90.0 }
+
   Point {
     longitude: @first.longitude + F64(column) * @step.longitude,
     latitude: @first.latitude + F64(row) * @step.latitude,

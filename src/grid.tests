@@ -120,6 +120,34 @@ test "each center is found in its own cell, despite rounding" {
   }
 }
 
+type Few = Int where 1 <= it <= 6
+type Thousandths = Int where 1 <= it <= 30_000
+type Overshoot = Int where -99 <= it <= 99  // in ten-thousandths of a cell
+
+test "with no rotation, a grid that ends at a pole has all of its own centers" (
+  width: Few,
+  height: Few,
+  west: i8,
+  east_step: Thousandths,
+  north_step: Thousandths,
+  overshoot: Overshoot,
+) {
+  north = each(1.0, -1.0)
+  step = at(F64(east_step) / 1000.0, north * F64(north_step) / 1000.0)
+  polar_row = north * 90.0 + F64(overshoot) / 10_000.0 * step.latitude
+  toward_pole =
+    Grid(width, height, at(F64(west), polar_row - F64(height - 1) * step.latitude), step)
+  from_pole = Grid(width, height, at(F64(west), polar_row), at(step.longitude, -step.latitude))
+  unrotated = sphere.Rotation.to_geographic(at(180.0, 90.0))
+  for grid in [toward_pole, from_pole] {
+    for cell in 0..width * height {
+      (column, row) = (cell % width, cell / width)
+      expect grid.locate(unrotated.apply(grid.center(column, row))) is some(position)
+        and (position.rows.before == row or position.rows.after == row)
+    }
+  }
+}
+
 test "a grid that isn't on the sphere is refused" {
   origin = at(0.0, 0.0)
   expect Grid(1, 1, at(each(361.0, F64.nan()), 0.0), at(1.0, 1.0)) fails :first_longitude
