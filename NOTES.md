@@ -26,7 +26,7 @@
 - A source covers half a cell beyond its outer centers. In that rim, only the edge cells are used,
   and nothing is blended across a pole. Anything farther out is missing.
 - To allow for an inexact step, a grid's rows may pass a pole by 1% of a cell, and a source whose
-  edge is that near to a pole covers it.
+  edge is that near to a pole covers it. A target's row that passes a pole is sampled at that pole.
 - A point at the source's own pole is taken from the source's first column.
 - Positions are rounded to 2^-24 of a cell, and a neighbor with no weight isn't needed. So with no
   rotation, the same grid gives the same values, apart from a row on a pole or a repeated column.

@@ -40,21 +40,20 @@ pub fn Grid.new(width: Count, height: Count, first: Point, step: Point) -> Grid 
   if not (0.0 < step.latitude.abs() <= 180.0) { fail Problem.latitude_step }
 
   limit = 90.0 + slack * step.latitude.abs()
-  if not (first.latitude.abs() <= limit) { fail Problem.past_pole }
+  last_latitude = first.latitude + F64(height - 1) * step.latitude
+  if not (first.latitude.abs() <= limit and last_latitude.abs() <= limit) { fail Problem.past_pole }
 
-  grid = Grid { width, height, first, step }
-  if not (grid.center(0, height - 1).latitude.abs() <= limit) { fail Problem.past_pole }
-
-  grid
+  Grid { width, height, first, step }
 }
 
+// A row that an inexact step takes past a pole is on that pole.
 pub fn Grid.center(self, column: Int, row: Int) -> Point {
   // A rotation would take a latitude past a pole to the opposite meridian.
   claim if 0 <= row < @height { result.latitude.abs() <= 90.0 }
 
   Point {
     longitude: @first.longitude + F64(column) * @step.longitude,
-    latitude: @first.latitude + F64(row) * @step.latitude,
+    latitude: (@first.latitude + F64(row) * @step.latitude).clamp(-90.0, 90.0),
   }
 }
 
