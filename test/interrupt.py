@@ -7,20 +7,39 @@ import struct
 import subprocess
 import time
 
-header = struct.pack("<8sIIddddf", b"OBLIQUE1", 1, 1, 0, 0, 360, 180, -999)
-pathlib.Path("in").write_bytes(header + struct.pack("<f", 1))
-pathlib.Path("out").write_text("earlier")
-before = set(os.listdir())
 
-arguments = "in out --to rotated --pole 0,0 --size 20000x10000 --first 0,-50 --step 0.01,0.01"
-for stop in [signal.SIGINT, signal.SIGTERM, signal.SIGHUP]:
+def write_zeros(width, height):
+    """Writes a global source as a sparse file, which takes no room on the disk."""
+    first, step = (0, 90 / height - 90), (360 / width, 180 / height)
+    with open("in", "wb") as file:
+        file.write(struct.pack("<8sIIddddf", b"OBLIQUE1", width, height, *first, *step, -999))
+        file.truncate(52 + 4 * width * height)
+
+
+def check_stops(target_grid, stop, delay=0):
+    pathlib.Path("out").write_text("earlier")
+    before = set(os.listdir())
+
     # A run would inherit a signal that's ignored here, as one is under nohup.
     signal.signal(stop, signal.SIG_DFL)
+    arguments = f"in out --to rotated --pole 0,0 {target_grid}"
     run = subprocess.Popen([os.environ["PROGRAM"], *arguments.split()])
     while set(os.listdir()) == before and run.poll() is None:
         time.sleep(0.01)
 
+    time.sleep(delay)
     run.send_signal(stop)
     assert run.wait() == -stop, stop
     assert set(os.listdir()) == before, stop
     assert pathlib.Path("out").read_text() == "earlier", stop
+
+
+# This run spends its time on a large target.
+write_zeros(1, 1)
+for stop in [signal.SIGINT, signal.SIGTERM, signal.SIGHUP]:
+    check_stops("--size 20000x10000 --first 0,-50 --step 0.01,0.01", stop)
+
+# This one has a single batch, which would read most of 200 GB.
+write_zeros(320_000, 160_000)
+check_stops("--size 720x360 --first 0.1,-89.7 --step 0.5,0.5", signal.SIGINT, delay=0.5)
+os.remove("in")
