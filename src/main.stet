@@ -5,6 +5,7 @@ import cli
 import io
 import sockets
 import ./blocks
+import ./interruption
 import ./options { Options }
 import ./raster
 import ./reproject { Job }
@@ -85,7 +86,7 @@ fn run() -> u8 {
       blocks.BudgetTooSmall(small) =>
         refuse("--cache must hold two rows of the source, which take {small.needed} bytes")
       raster.Invalid(invalid) => io.report(1, "oblique: {chosen.source}: {invalid}")
-      reproject.Interrupted(_) => io.report(1, "oblique: interrupted")
+      interruption.Interrupted(_) => io.report(1, "oblique: interrupted")
       io.Error(error) => io.report(1, "oblique: {error}")
     }
   }

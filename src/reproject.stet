@@ -1,8 +1,8 @@
 // Fills the target grid, by rotating each cell's center into the source and sampling it there.
 import io
 import parallel
-import tasks
 import ./grid { Grid, Position }
+import ./interruption
 import ./raster { Header }
 import ./sampling { Fallback, Method }
 import ./source { Source, neighbors_in }
@@ -10,8 +10,6 @@ import ./sphere { Rotation }
 
 // `to_source` takes the target's coordinates to the source's.
 pub data Job { target: Grid, to_source: Rotation, method: Method, fallback: Fallback }
-
-pub data Interrupted {}
 
 // One target row curves across many source rows, often more than the cache holds, so visiting the
 // cells in their own order would read those blocks again for every row. Instead, each batch of
@@ -48,6 +46,11 @@ pub fn Job.run(
     }
   }
 
+  // However large the source is, a run that's told to stop reads at most one more block.
+  claim before io.File.read_exact(_, _, _) {
+    after io.File.read_exact returned _ { interruption.check returned _ }
+  }
+
   marker = source.header.marker
   write(Header { grid: @target, marker }.encode(), add)
 
@@ -68,9 +71,7 @@ pub fn Job.run(
     cells = @sample_all(edit source, positions, backward: batch % 2 == 1)
     missing += cells.count(cell => cell is none)
     write(raster.encode_cells(cells, marker), add)
-
-    // A signal is only noticed at a wait.
-    if not tasks.yield_now() { fail Interrupted {} }
+    interruption.check()
   }
 
   missing
