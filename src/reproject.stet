@@ -46,10 +46,8 @@ pub fn Job.run(
     }
   }
 
-  // However large the source is, a run that's told to stop reads at most one more block.
-  claim before io.File.read_exact(_, _, _) {
-    after io.File.read_exact returned _ { interruption.check returned _ }
-  }
+  // Only `load` reads the source, so a run checks for a signal between any two reads.
+  claim never uses files except [Source.load, add]
 
   marker = source.header.marker
   write(Header { grid: @target, marker }.encode(), add)

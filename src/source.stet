@@ -3,6 +3,7 @@ import io
 import lru { Lru }
 import ./blocks { Blocks, RowRange }
 import ./grid { Index, Position }
+import ./interruption
 import ./raster { Header }
 import ./sampling { Neighbors }
 
@@ -121,6 +122,12 @@ fn Source.load(edit self, block: Index) -> Int {
     if succeeds and (old self).mirrors(contents) and @has_read(contents) { @mirrors(contents) }
   }
 
+  // One batch of cells may read the whole source, which takes too long to wait for after Ctrl-C.
+  claim before io.File.read_exact(_, _, _) { interruption.check returned _ }
+  claim io.File.read_exact.calls.size <= 1
+  claim never uses files except [io.File.read_exact]
+
+  interruption.check()
   rows = @blocks.rows_of(block)
   size = (rows.end - rows.first) * @header.row_size()
   bytes = @file.read_exact(@header.row_offset(rows.first), size) else fail @file.error(:changed)
