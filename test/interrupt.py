@@ -2,6 +2,7 @@
 """Checks that a run that's told to stop leaves the old target, and no unfinished file beside it."""
 import os
 import pathlib
+import resource
 import signal
 import struct
 import subprocess
@@ -34,9 +35,12 @@ def check_stops(target_grid, stop, delay=0):
     assert pathlib.Path("out").read_text() == "earlier", stop
 
 
+# SIGXCPU would otherwise dump core here.
+resource.setrlimit(resource.RLIMIT_CORE, (0, 0))
+
 # This run spends its time on a large target.
 write_zeros(1, 1)
-for stop in [signal.SIGINT, signal.SIGTERM, signal.SIGHUP]:
+for stop in [signal.SIGINT, signal.SIGTERM, signal.SIGHUP, signal.SIGXCPU]:
     check_stops("--size 20000x10000 --first 0,-50 --step 0.01,0.01", stop)
 
 # This one has a single batch, which would read most of 200 GB.
