@@ -102,8 +102,8 @@ fn run() -> u8 {
 }
 
 fn main() -> u8 {
-  // Ctrl-C cancels the run, which then removes its unfinished output. That may be very large.
-  (exit_code, received) = sockets.until_signal([:int, :term, :hup], 5s, run)
+  // A signal cancels the run, which then removes its unfinished output. That may be very large.
+  (exit_code, received) = sockets.until_signal([:int, :term, :hup, :xcpu], 5s, run)
   if received is some(signal) { Signals.exit_with_signal(signal) }
   exit_code
 }
