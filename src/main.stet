@@ -47,6 +47,10 @@ fn convert(source_path: Path, target_path: Path, job: Job, budget: Size) -> Stat
     }
   }
 
+  // The file that's read is the source, and a run only succeeds once its job is done.
+  claim before io.open(path) { identical(path, source_path) }
+  claim if succeeds { Job.run returned _ }
+
   // The job's claims are about a source that mirrors its file, and this one does.
   claim before Job.run(_, source, _, _) {
     every contents: List<u8> {
