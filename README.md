@@ -36,8 +36,9 @@ of the nearest valid one. The third is outside the source.
 | `--stats` | Print the counts of cells, missing cells and block reads on standard error. |
 
 It exits with 1 if a file can't be read or written, and with 2 for a mistake in the command line.
-A run uses about 100 MB besides the cache. A global field of 100 million cells takes about half a
-minute on four cores.
+A run uses about 100 MB besides the cache and one row of the source. A global field of 100 million
+cells takes about half a minute on four cores. Billions of cells can take hours, since rows that
+don't fit in the cache are read many times.
 
 ## The file layout
 Everything is little-endian. The file doesn't say which coordinates it's in.
@@ -60,10 +61,12 @@ Proved:
   was.
 - The cells that are chosen for a point are inside the source, and adjacent. The last column is
   blended with the first only if the gap between them is at most 1.01 steps.
-- Those are the cells around the point, whose place among them is right to 1e-5 of a cell, in a seam
-  too. A point within 0.499 of a cell of the outer centers is inside the source, and one that's more
-  than 0.511 beyond them is outside. This leaves out a source with a step or a seam under 1e-6
-  degrees, and a point with an angle beyond 360 degrees, which a rotation shouldn't give.
+- Those are the cells around the point, whose place is right to 1e-5 of a cell, in a seam and past
+  the outer centers too. A point within 0.499 of a cell of the outer centers is inside the source,
+  and one that's more than 0.511 beyond them is outside. This leaves out a source with a step or a
+  seam under 1e-6 degrees, and a point with an angle beyond 360 degrees, which a rotation shouldn't
+  give.
+- No target cell's center is past a pole.
 - A cell is read as missing exactly when it's the marker, a NaN or an infinity.
 - If one of the four cells around a point is missing, nothing is blended. What's written is an exact
   copy of the nearest valid one of them, or the marker, just as `--fallback` says.
@@ -73,6 +76,7 @@ Proved:
   the source doesn't change meanwhile, and it ends where the bytes are passed on to be saved.
 - The blocks in the cache never add up to more than the budget. A block that's being read is extra.
 - Only TARGET is saved, and only after the system has said that it isn't the same file as SOURCE.
+- A run checks whether it's been told to stop before it reads each block.
 - A rotation matrix and then its inverse return a direction to within 1e-12 along each axis.
 
 Checked on every run:
@@ -87,5 +91,6 @@ Only tested:
 - The 1% of a cell that's allowed at a pole.
 - Reading the options from their text, their defaults, and the counts that `--stats` prints.
 - That a valid run succeeds. The proofs say nothing of what a run that panics would have given.
-- Damaged files and wrong options are refused. After a failure, a signal, a kill or a power loss, the
-  target file is the old one or the complete new one.
+- A signal stops a run, and its unfinished output is removed.
+- Damaged files and wrong options are refused. After a failure, a signal, a kill or a power loss,
+  the target file is the old one or the complete new one.
