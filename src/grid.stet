@@ -110,7 +110,14 @@ pub fn Grid.locate(self, point: Point) -> Position? {
   // Every longitude meets at a pole, and the one that a rotation gives there is only noise.
   is_pole = point.latitude.abs() >= 90.0 - sphere.tolerance
   longitude = if is_pole { @first.longitude } else { point.longitude }
-  columns = try @locate_column((longitude - @first.longitude).floor_mod(360.0))
+  east = (longitude - @first.longitude).floor_mod(360.0)
+
+  // This step saves the prover a long search.
+  prove if point.longitude.abs() <= 360.0 {
+    0.0 <= east <= 360.0 and identical(east, @degrees_east(point))
+  }
+
+  columns = try @locate_column(east)
   Position { columns, rows: try @locate_row(point.latitude) }
 }
 
