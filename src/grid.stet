@@ -1,7 +1,7 @@
 // A regular grid of longitudes and latitudes, and where a point falls among its cells.
-import ./sphere { Point }
+import ./sphere { Bounds, Interval, Point, pole_to_pole }
 
-part grid_terms
+part grid_areas, grid_terms
 
 // At a billion cells each way, every offset in a raster file still fits in an Int.
 pub type Count = Int where 1 <= it <= 1_000_000_000, "must be from 1 to 1,000,000,000"

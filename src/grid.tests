@@ -177,3 +177,88 @@ test "no grid or point makes a search panic" (
   grid = Grid(width, height, first, step) catch _ { return }
   _ = grid.locate(point)
 }
+
+fn between(low: F64, high: F64) -> Interval { Interval { low, high } }
+
+test "a target cell reaches half a step from its center, and is cut off at a pole" {
+  grid = Grid(100, 2, at(-10.0, 90.25), at(20.0, -30.0))
+  expect grid.bounds(1, 1)
+    == Bounds { longitudes: between(0.0, 20.0), latitudes: between(45.25, 75.25) }
+  expect grid.bounds(37, 0)
+    == Bounds { longitudes: between(0.0, 20.0), latitudes: between(75.25, 90.0) }
+}
+
+// Each column that has some of these longitudes, and where it begins and ends.
+fn Grid.borders_in(self, low: F64, high: F64) -> List<(Int, F64, F64)> {
+  var borders = List<(Int, F64, F64)>()
+  for run in @columns_in(between(low, high)) {
+    for column in run.columns.first..run.columns.end {
+      longitudes = @longitudes_of(run, column)
+      borders.push((column, longitudes.low, longitudes.high))
+    }
+  }
+
+  borders
+}
+
+test "a seam is shared equally, a real gap is nobody's, and a repeat has no area" {
+  expect Grid(3, 1, at(0.0, 0.0), at(150.0, 1.0)).borders_in(-40.0, 10.0)
+    == [(2, -135.0, -30.0), (0, -30.0, 75.0)]
+  expect Grid(3, 1, at(0.0, 0.0), at(100.0, 1.0)).borders_in(200.0, 400.0)
+    == [(2, 150.0, 250.0), (0, 310.0, 410.0)]
+  expect Grid(9, 1, at(0.0, 0.0), at(120.0, 1.0)).borders_in(310.0, 370.0)
+    == [(3, 300.0, 360.0), (0, 360.0, 420.0)]
+}
+
+test "an edge row has the slack beside a pole" {
+  // Its cell ends 0.5, 1.5 or 2.5 degrees short of the north pole, and the slack is 1 degree.
+  step = at(1.0, each(100.0, -100.0))
+  expect Grid(1, 1, at(0.0, 39.5), step).bands_of(0) == [between(-10.5, 90.0)]
+  expect Grid(1, 1, at(0.0, 38.5), step).bands_of(0) == [between(89.0, 89.5), between(-11.5, 88.5)]
+  expect Grid(1, 1, at(0.0, 37.5), step).bands_of(0) == [between(-12.5, 87.5)]
+}
+
+// The cells whose areas have this point, each as its column and row.
+fn Grid.owners(self, point: Point) -> List<(Int, Int)> {
+  var owners = List<(Int, Int)>()
+  rows = @rows_in(Interval.around(point.latitude, 1.0))
+  for row in rows.first..rows.end {
+    for band in @bands_of(row).filter(band => band.low < point.latitude < band.high) {
+      for (column, west, east) in @borders_in(point.longitude - 1.0, point.longitude + 1.0) {
+        if west < point.longitude < east { owners.push((column, row)) }
+      }
+    }
+  }
+
+  owners
+}
+
+fn Span.nearer(self) -> Int {
+  if @ticks < 1 << 23 { @before } else { @after }
+}
+
+type Gap = Int where -300 <= it <= 300       // in hundredths of a cell
+type Shortfall = Int where -500 <= it <= 30  // in thousandths of a cell
+
+test "each place belongs to the nearest cell that locate finds, and to no other" (
+  west: i8,
+  gap: Gap,
+  shortfall: Shortfall,
+) {
+  north = each(1.0, -1.0)
+  step = at(360.0 / (6.0 + F64(gap) / 100.0), north * 20.0)
+  polar_row = north * 90.0 - (0.5 + F64(shortfall) / 1000.0) * step.latitude
+  toward_pole = Grid(7, 3, at(F64(west), polar_row - 2.0 * step.latitude), step)
+  from_pole = Grid(7, 3, at(F64(west), polar_row), at(step.longitude, -step.latitude))
+  for index in 0..200 {
+    // Half of the points are within 0.6 degrees of the pole, and none is on a border.
+    from_the_pole = F64(index + 1) * if index % 2 == 0 { 0.0031013 } else { 0.4100713 }
+    point = at(F64(index) * 7.3137 - 700.00713, north * (90.0 - from_the_pole))
+    for grid in [toward_pole, from_pole] {
+      expect grid.owners(point) == match grid.locate(point) {
+        some(position) => [(position.columns.nearer(), position.rows.nearer())]
+        none => []
+      }
+    }
+  }
+}

@@ -1,4 +1,5 @@
-// Points on the sphere, and the pole rotation that carries them between coordinate systems.
+// Points and areas on the sphere, and the pole rotation that carries them between coordinate
+// systems.
 import vectors { Vec3, vec3 }
 import extra/space { Mat3 }
 
@@ -19,6 +20,24 @@ fn point_toward(vector: Vec3<F64>) -> Point {
   latitude = vector.z.atan2(vector.xy().length())
   Point { longitude: vector.y.atan2(vector.x).to_degrees(), latitude: latitude.to_degrees() }
 }
+
+// A range of longitudes or of latitudes, in degrees. It's empty if `high` is below `low`.
+pub data Interval { low: F64, high: F64 }
+
+pub fn Interval.around(center: F64, size: F64) -> Interval {
+  Interval { low: center - size / 2.0, high: center + size / 2.0 }
+}
+
+pub fn Interval.size(self) -> F64 { @high - @low }
+
+pub fn Interval.within(self, other: Interval) -> Interval {
+  Interval { low: max(@low, other.low), high: min(@high, other.high) }
+}
+
+pub const pole_to_pole = Interval { low: -90.0, high: 90.0 }
+
+// The places between two meridians and two parallels.
+pub data Bounds { longitudes: Interval, latitudes: Interval }
 
 pub type Rotation { matrix: Mat3<F64> } where is_orthonormal(matrix)
 

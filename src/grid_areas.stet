@@ -1,0 +1,96 @@
+// The area that each cell stands for. A target's cells may overlap each other, but in a source each
+// place belongs to one cell, which is the nearer of those that `locate` finds there.
+part of grid
+
+// The cell of a target.
+pub fn Grid.bounds(self, column: Int, row: Int) -> Bounds {
+  // Many turns to the east, a longitude would have too few digits left for half a step.
+  longitude = @center(column, row).longitude.floor_mod(360.0)
+  Bounds {
+    longitudes: Interval.around(longitude, @step.longitude),
+    latitudes: @around_row(row, 1.0),
+  }
+}
+
+// A band that's `cells` high. Unlike `center`, this leaves a row that passes a pole where it is.
+fn Grid.around_row(self, row: Int, cells: F64) -> Interval {
+  center = @first.latitude + F64(row) * @step.latitude
+  Interval.around(center, cells * @step.latitude.abs()).within(pole_to_pole)
+}
+
+// The latitudes that belong to a source's row. There's more than one band if the row is at the edge
+// and the slack beside a pole doesn't quite join it.
+pub fn Grid.bands_of(self, row: Index) -> List<Interval> {
+  var own = @around_row(row, 1.0), bands = List<Interval>()
+  rim = @around_row(row, 1.0 + 2.0 * slack)
+  polar = 90.0 - slack * @step.latitude.abs()
+  (southmost, northmost) = if @step.latitude > 0.0 { (0, @height - 1) } else { (@height - 1, 0) }
+  if row == northmost and rim.high > polar {
+    if own.high >= polar { own.high = rim.high } else { bands.push(Interval { ..rim, low: polar }) }
+  }
+
+  if row == southmost and rim.low < -polar {
+    if own.low <= -polar { own.low = rim.low } else { bands.push(Interval { ..rim, high: -polar }) }
+  }
+
+  bands + [own]
+}
+
+// `end` is one past the last.
+pub data Indexes { first: Int, end: Int }
+
+pub fn Indexes.size(self) -> Int { @end - @first }
+
+// The source's rows that may have some of these latitudes.
+pub fn Grid.rows_in(self, latitudes: Interval) -> Indexes {
+  from = (latitudes.low - @first.latitude) / @step.latitude
+  to = (latitudes.high - @first.latitude) / @step.latitude
+  if max(from, to) < -0.5 - slack or min(from, to) > F64(@height) - 0.5 + slack {
+    return Indexes { first: 0, end: 0 }
+  }
+
+  nearest_indexes(min(from, to), max(from, to), @height)
+}
+
+fn nearest_indexes(from: F64, to: F64, count: Count) -> Indexes {
+  Indexes {
+    first: (from + 0.5).to_int_clamped(0, count - 1),
+    end: (to + 0.5).to_int_clamped(0, count - 1) + 1,
+  }
+}
+
+// Adjacent columns of a source, on the turn that has the first column's center at `origin`.
+pub data Run { columns: Indexes, origin: F64 }
+
+// The source's columns that have some of these longitudes, which span at most one turn.
+pub fn Grid.columns_in(self, longitudes: Interval) -> List<Run> {
+  owned = Interval { low: @western_border(0), high: @western_border(@width) }
+  turn = ((longitudes.low - @first.longitude - owned.low) / 360.0).floor()
+  [turn, turn + 1.0].filter_map(turns => {
+    origin = @first.longitude + 360.0 * turns
+    east = Interval { low: longitudes.low - origin, high: longitudes.high - origin }.within(owned)
+    if east.size() <= 0.0 { return none }
+
+    columns = nearest_indexes(east.low / @step.longitude, east.high / @step.longitude, @width)
+    Run { columns, origin }
+  })
+}
+
+// The longitudes that belong to one of a run's columns.
+pub fn Grid.longitudes_of(self, run: Run, column: Int) -> Interval {
+  Interval {
+    low: run.origin + @western_border(column),
+    high: run.origin + @western_border(column + 1),
+  }
+}
+
+// In degrees east of the first center. The first and last columns share a seam equally, and what's
+// more than 360 degrees east of the first center is a repeat, which has no area.
+fn Grid.western_border(self, column: Int) -> F64 {
+  if 0 < column < @width { return min((F64(column) - 0.5) * @step.longitude, 360.0) }
+
+  extent = F64(@width - 1) * @step.longitude
+  gap = max(360.0 - extent, 0.0)
+  rim = if gap <= (1.0 + slack) * @step.longitude { gap / 2.0 } else { @step.longitude / 2.0 }
+  if column == 0 { -rim } else { min(extent + rim, 360.0) }
+}
