@@ -21,7 +21,7 @@ fn point_toward(vector: Vec3<F64>) -> Point {
   Point { longitude: vector.y.atan2(vector.x).to_degrees(), latitude: latitude.to_degrees() }
 }
 
-// A range of longitudes or of latitudes, in degrees. It's empty if `high` is below `low`.
+// A range of angles, such as longitudes. It's empty if `high` is below `low`.
 pub data Interval { low: F64, high: F64 }
 
 pub fn Interval.around(center: F64, size: F64) -> Interval {
@@ -36,8 +36,14 @@ pub fn Interval.within(self, other: Interval) -> Interval {
 
 pub const pole_to_pole = Interval { low: -90.0, high: 90.0 }
 
-// The places between two meridians and two parallels.
+// The places between two meridians and two parallels, in degrees.
 pub data Bounds { longitudes: Interval, latitudes: Interval }
+
+// How much the sine grows from one latitude to another, which are in radians. Subtracting the sines
+// would lose a thin band's digits.
+pub fn rise(from: F64, to: F64) -> F64 {
+  2.0 * ((from + to) / 2.0).cos() * ((to - from) / 2.0).sin()
+}
 
 pub type Rotation { matrix: Mat3<F64> } where is_orthonormal(matrix)
 

@@ -1,0 +1,163 @@
+// Arcs of a target cell's sides, as the source sees them, and the exact area beside each.
+//
+// They lie in the half of the sphere where y >= 0, so longitudes run from 0 to pi and never wrap.
+// The source's poles are on that half's edge, so no outline goes around one. Angles are in radians.
+import math { pi }
+import vectors { Vec3 }
+import ./sphere { Interval, rise }
+
+// The most that rounding moves a point.
+const noise = 2e-15
+
+// The points `center + cosine * cos(t) + sine * sin(t)`. If it's a small circle, `bend` is the
+// squared tangent of half its radius, and is positive if it turns left as t grows. Otherwise
+// it's 0.
+pub data Circle { center: Vec3<F64>, cosine: Vec3<F64>, sine: Vec3<F64>, bend: F64 }
+
+data Place { t: F64, longitude: F64, latitude: F64 }
+
+fn Circle.vector(self, t: F64) -> Vec3<F64> {
+  @center + @cosine.scale(t.cos()) + @sine.scale(t.sin())
+}
+
+fn longitude_of(vector: Vec3<F64>) -> F64 { vector.y.abs().atan2(vector.x) }
+
+fn Circle.place(self, t: F64) -> Place {
+  vector = @vector(t)
+  Place { t, longitude: longitude_of(vector), latitude: vector.z.atan2(vector.xy().length()) }
+}
+
+// At most a quarter of a circle, along which neither longitude nor latitude turns back. `start` has
+// the smaller t, and `sign` is -1 if the outline runs the other way.
+pub type Arc { circle: Circle, start: Place, end: Place, sign: F64 }
+
+// Adds the arcs that lead from t = `from` to t = `to`, which are at most half a turn apart.
+pub fn Circle.add_arcs(self, from: F64, to: F64, edit arcs: List<Arc>) {
+  span = Interval { low: min(from, to), high: max(from, to) }
+  var cuts: List<F64> = [span.high]
+  if span.size() > pi / 2.0 { cuts.push((from + to) / 2.0) }
+
+  // These are where the latitude turns back, and where the longitude does.
+  add_roots(@sine.z, -@cosine.z, 0.0, span, edit cuts)
+  (center, cosine, sine) = (@center.xy(), @cosine.xy(), @sine.xy())
+  add_roots(center.cross(sine), cosine.cross(center), cosine.cross(sine), span, edit cuts)
+  cuts.sort_by(t => t)
+
+  var start = @place(span.low)
+  for t in cuts {
+    end = @place(t)
+    arcs.push(Arc { circle: self, start, end, sign: if from < to { 1.0 } else { -1.0 } })
+    start = end
+  }
+}
+
+// Adds each t inside the span at which `a * cos(t) + b * sin(t) + c` is 0.
+fn add_roots(a: F64, b: F64, c: F64, span: Interval, edit roots: List<F64>) {
+  amplitude = (a * a + b * b).sqrt()
+  if amplitude <= c.abs() { return }
+
+  (peak, offset) = (b.atan2(a), (-c / amplitude).acos())
+  for root in [peak - offset, peak + offset] {
+    t = root + 2.0 * pi * ((span.low - root) / (2.0 * pi)).ceil()
+    if span.low < t < span.high { roots.push(t) }
+  }
+}
+
+pub fn Arc.latitudes(self) -> Interval {
+  Interval { low: min(@start.latitude, @end.latitude), high: max(@start.latitude, @end.latitude) }
+}
+
+// Every longitude that the arc may have. Near a pole, rounding makes an end's very uncertain.
+pub fn Arc.longitudes(self) -> Interval {
+  (start, end) = (noise / @start.latitude.cos(), noise / @end.latitude.cos())
+  Interval {
+    low: min(@start.longitude - start, @end.longitude - end),
+    high: max(@start.longitude + start, @end.longitude + end),
+  }.within(Interval { low: 0.0, high: pi })
+}
+
+// The part of the arc that's in a band of latitudes.
+pub fn Arc.within(self, band: Interval) -> Arc? {
+  if @latitudes().high <= band.low or @latitudes().low >= band.high { return none }
+
+  Arc { ..self, start: @moved_into(band, @start), end: @moved_into(band, @end) }
+}
+
+fn Arc.moved_into(self, band: Interval, end: Place) -> Place {
+  latitude = end.latitude.clamp(band.low, band.high)
+  if latitude == end.latitude { return end }
+
+  t = @reaches(latitude)
+  Place { t, longitude: longitude_of(@circle.vector(t)), latitude }
+}
+
+// Finds the t of a latitude that the arc crosses. Near a pole z hardly changes, so this measures
+// from the end that's nearer to the pole, by a quadratic in the tangent of half the angle from it.
+fn Arc.reaches(self, latitude: F64) -> F64 {
+  is_from_start = (@start.latitude > @end.latitude) == (latitude > 0.0)
+  from = if is_from_start { @start } else { @end }
+  (cosine, sine) = (from.t.cos(), from.t.sin())
+  height = @circle.cosine.z * cosine + @circle.sine.z * sine
+  slope = @circle.sine.z * cosine - @circle.cosine.z * sine
+  climb = rise(from.latitude, latitude)
+  discriminant = max(slope * slope - climb * (2.0 * height + climb), 0.0)
+  angle = 2.0 * climb.abs().atan2(slope.abs() + discriminant.sqrt())
+
+  // Along an arc that's all but level, any t is as good as another, but it has to be on the arc.
+  (if is_from_start { from.t + angle } else { from.t - angle }).clamp(@start.t, @end.t)
+}
+
+// The area to the west of the arc is counted as positive where the outline runs north, and as
+// negative where it runs south. So by Green's theorem, an outline's arcs add up to what's inside
+// it. This is that area for each radian of a column that's wholly to the west.
+pub fn Arc.height(self) -> F64 { @sign * rise(@start.latitude, @end.latitude) }
+
+// The same area, for a column that the arc may enter.
+pub fn Arc.area_in(self, column: Interval) -> F64 {
+  span = Interval { low: @start.t, high: @end.t }
+  Circle { center, cosine, sine, .. } = @circle
+  var cuts = List<F64>()
+  for border in [column.low, column.high] {
+    if not (@longitudes().low < border < @longitudes().high) { continue }
+
+    toward = vectors.vec2(border.cos(), border.sin())
+    (a, b, c) = (toward.cross(cosine.xy()), toward.cross(sine.xy()), toward.cross(center.xy()))
+    add_roots(a, b, c, span, edit cuts)
+  }
+
+  cuts.sort_by(t => t)
+  var area = 0.0, from = @start
+  for t in cuts {
+    to = @circle.place(t)
+    area += @circle.area_in(column, from, to)
+    from = to
+  }
+
+  @sign * (area + @circle.area_in(column, from, @end))
+}
+
+// For a piece that crosses neither of the column's borders.
+fn Circle.area_in(self, column: Interval, from: Place, to: Place) -> F64 {
+  middle = longitude_of(@vector((from.t + to.t) / 2.0))
+  if middle <= column.low { return 0.0 }
+  if middle >= column.high { return column.size() * rise(from.latitude, to.latitude) }
+
+  // It's the triangle from the nearer pole to both ends, less a sector of the polar cap between the
+  // western border and one end, plus that for the other, plus the circle's bulge past its chord.
+  pole = if from.latitude + to.latitude > 0.0 { 1.0 } else { -1.0 }
+  near = ((pi / 2.0 - pole * from.latitude) / 2.0).tan()
+  far = ((pi / 2.0 - pole * to.latitude) / 2.0).tan()
+  between = triangle(near * far, to.longitude - from.longitude)
+    + sector(near * near, from.longitude - column.low)
+    - sector(far * far, to.longitude - column.low)
+  bulge = sector(@bend.abs(), to.t - from.t) - triangle(@bend.abs(), to.t - from.t)
+  pole * between + @bend.sign() * bulge
+}
+
+// The area of a triangle, from one angle and the product of the tangents of half the sides there.
+fn triangle(tangents: F64, angle: F64) -> F64 {
+  2.0 * (tangents * angle.sin()).atan2(1.0 + tangents * angle.cos())
+}
+
+// The area of a sector of a cap, from its angle and the squared tangent of half the cap's radius.
+fn sector(tangents: F64, angle: F64) -> F64 { 2.0 * tangents / (1.0 + tangents) * angle }
