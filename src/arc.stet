@@ -16,6 +16,9 @@ pub data Circle { center: Vec3<F64>, cosine: Vec3<F64>, sine: Vec3<F64>, bend: F
 
 data Place { t: F64, longitude: F64, latitude: F64 }
 
+// Every longitude that the place may have. Near a pole, rounding makes that very uncertain.
+fn Place.longitudes(self) -> Interval { Interval.around(@longitude, 2.0 * noise / @latitude.cos()) }
+
 fn Circle.vector(self, t: F64) -> Vec3<F64> {
   @center + @cosine.scale(t.cos()) + @sine.scale(t.sin())
 }
@@ -29,7 +32,19 @@ fn Circle.place(self, t: F64) -> Place {
 
 // At most a quarter of a circle, along which neither longitude nor latitude turns back. `start` has
 // the smaller t, and `sign` is -1 if the outline runs the other way.
-pub type Arc { circle: Circle, start: Place, end: Place, sign: F64 }
+pub type Arc {
+  circle: Circle,
+  start: Place,
+  end: Place,
+  sign: F64,
+  rise: F64,
+  pub readonly longitudes: Interval,
+}
+
+fn Arc.new(circle: Circle, start: Place, end: Place, sign: F64) -> Arc {
+  longitudes = start.longitudes().joined(end.longitudes()).within(Interval { low: 0.0, high: pi })
+  Arc { circle, start, end, sign, rise: rise(start.latitude, end.latitude), longitudes }
+}
 
 // Adds the arcs that lead from t = `from` to t = `to`, which are at most half a turn apart.
 pub fn Circle.add_arcs(self, from: F64, to: F64, edit arcs: List<Arc>) {
@@ -46,7 +61,7 @@ pub fn Circle.add_arcs(self, from: F64, to: F64, edit arcs: List<Arc>) {
   var start = @place(span.low)
   for t in cuts {
     end = @place(t)
-    arcs.push(Arc { circle: self, start, end, sign: if from < to { 1.0 } else { -1.0 } })
+    arcs.push(Arc(self, start, end, if from < to { 1.0 } else { -1.0 }))
     start = end
   }
 }
@@ -67,20 +82,11 @@ pub fn Arc.latitudes(self) -> Interval {
   Interval { low: min(@start.latitude, @end.latitude), high: max(@start.latitude, @end.latitude) }
 }
 
-// Every longitude that the arc may have. Near a pole, rounding makes an end's very uncertain.
-pub fn Arc.longitudes(self) -> Interval {
-  (start, end) = (noise / @start.latitude.cos(), noise / @end.latitude.cos())
-  Interval {
-    low: min(@start.longitude - start, @end.longitude - end),
-    high: max(@start.longitude + start, @end.longitude + end),
-  }.within(Interval { low: 0.0, high: pi })
-}
-
 // The part of the arc that's in a band of latitudes.
 pub fn Arc.within(self, band: Interval) -> Arc? {
   if @latitudes().high <= band.low or @latitudes().low >= band.high { return none }
 
-  Arc { ..self, start: @moved_into(band, @start), end: @moved_into(band, @end) }
+  Arc(@circle, @moved_into(band, @start), @moved_into(band, @end), @sign)
 }
 
 fn Arc.moved_into(self, band: Interval, end: Place) -> Place {
@@ -107,18 +113,18 @@ fn Arc.reaches(self, latitude: F64) -> F64 {
   (if is_from_start { from.t + angle } else { from.t - angle }).clamp(@start.t, @end.t)
 }
 
-// The area to the west of the arc is counted as positive where the outline runs north, and as
-// negative where it runs south. So by Green's theorem, an outline's arcs add up to what's inside
-// it. This is that area for each radian of a column that's wholly to the west.
-pub fn Arc.height(self) -> F64 { @sign * rise(@start.latitude, @end.latitude) }
-
-// The same area, for a column that the arc may enter.
+// The area in a column that's to the west of the arc. It's positive where the outline runs north
+// and negative where it runs south, so by Green's theorem an outline's arcs add up to what's inside
+// it.
 pub fn Arc.area_in(self, column: Interval) -> F64 {
+  if @longitudes.high <= column.low { return 0.0 }
+  if @longitudes.low >= column.high { return @sign * column.size() * @rise }
+
   span = Interval { low: @start.t, high: @end.t }
   Circle { center, cosine, sine, .. } = @circle
   var cuts = List<F64>()
   for border in [column.low, column.high] {
-    if not (@longitudes().low < border < @longitudes().high) { continue }
+    if not (@longitudes.low < border < @longitudes.high) { continue }
 
     toward = vectors.vec2(border.cos(), border.sin())
     (a, b, c) = (toward.cross(cosine.xy()), toward.cross(sine.xy()), toward.cross(center.xy()))

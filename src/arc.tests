@@ -66,6 +66,6 @@ test "an arc is cut where it's farthest north, south, east and west" {
   farthest = (F64(0.7).sin() / F64(0.4).cos()).asin()
   expect arcs.any(arc => arc.latitudes().high.is_near(1.1, 1e-14))
   expect arcs.any(arc => arc.latitudes().low.is_near(-0.3, 1e-14))
-  expect arcs.any(arc => arc.longitudes().high.is_near(pi / 2.0 + farthest, 1e-14))
-  expect arcs.any(arc => arc.longitudes().low.is_near(pi / 2.0 - farthest, 1e-14))
+  expect arcs.any(arc => arc.longitudes.high.is_near(pi / 2.0 + farthest, 1e-14))
+  expect arcs.any(arc => arc.longitudes.low.is_near(pi / 2.0 - farthest, 1e-14))
 }

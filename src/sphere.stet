@@ -34,10 +34,27 @@ pub fn Interval.within(self, other: Interval) -> Interval {
   Interval { low: max(@low, other.low), high: min(@high, other.high) }
 }
 
+pub fn Interval.joined(self, other: Interval) -> Interval {
+  Interval { low: min(@low, other.low), high: max(@high, other.high) }
+}
+
+// `f` may reverse the order of the ends.
+pub fn Interval.map(self, f: fn(F64) -> F64) -> Interval {
+  (from, to) = (f(@low), f(@high))
+  Interval { low: min(from, to), high: max(from, to) }
+}
+
+pub fn Interval.nearest_zero(self) -> F64 { F64(0.0).clamp(@low, @high) }
+
 pub const pole_to_pole = Interval { low: -90.0, high: 90.0 }
 
 // The places between two meridians and two parallels, in degrees.
 pub data Bounds { longitudes: Interval, latitudes: Interval }
+
+// On a sphere whose radius is 1.
+pub fn Bounds.area(self) -> F64 {
+  @longitudes.size().to_radians() * rise(@latitudes.low.to_radians(), @latitudes.high.to_radians())
+}
 
 // How much the sine grows from one latitude to another, which are in radians. Subtracting the sines
 // would lose a thin band's digits.
@@ -45,7 +62,10 @@ pub fn rise(from: F64, to: F64) -> F64 {
   2.0 * ((from + to) / 2.0).cos() * ((to - from) / 2.0).sin()
 }
 
-pub type Rotation { matrix: Mat3<F64> } where is_orthonormal(matrix)
+// Where each of two systems has the other's north pole. The latitude is the same in both.
+pub data Poles { latitude: F64, longitude_before: F64, longitude_after: F64 }
+
+pub type Rotation { matrix: Mat3<F64>, pub readonly poles: Poles } where is_orthonormal(matrix)
 
 fn is_orthonormal(matrix: Mat3<F64>) -> Bool {
   is_unit(matrix.x)
@@ -70,7 +90,8 @@ fn is_within(vector: Vec3<F64>, limit: F64) -> Bool {
 pub fn Rotation.to_geographic(pole: Point) -> Rotation {
   tilt = turn_about(vec3(0.0, 1.0, 0.0), pole.latitude - 90.0)
   spin = turn_about(vec3(0.0, 0.0, 1.0), pole.longitude + 180.0)
-  Rotation { matrix: spin.times(tilt) }
+  poles = Poles { latitude: pole.latitude, longitude_before: 0.0, longitude_after: pole.longitude }
+  Rotation { matrix: spin.times(tilt), poles }
 }
 
 // A matrix is exact at every quarter turn, which a quaternion isn't.
@@ -79,7 +100,11 @@ fn turn_about(axis: Vec3<F64>, degrees: F64) -> Mat3<F64> {
     else panic("a coordinate axis has a direction")
 }
 
-pub fn Rotation.inverse(self) -> Rotation { Rotation { matrix: @matrix.transpose() } }
+pub fn Rotation.inverse(self) -> Rotation {
+  Poles { latitude, longitude_before, longitude_after } = @poles
+  poles = Poles { latitude, longitude_before: longitude_after, longitude_after: longitude_before }
+  Rotation { matrix: @matrix.transpose(), poles }
+}
 
 // The result's longitude is from -180 to 180.
 pub fn Rotation.apply(self, point: Point) -> Point {
