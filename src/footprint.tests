@@ -1,0 +1,114 @@
+import ./sphere { Point, Rotation }
+
+fn at(longitude: F64, latitude: F64) -> Point { Point { longitude, latitude } }
+
+fn globe(width: grid.Count, height: grid.Count) -> Grid {
+  step = at(360.0 / F64(width), 180.0 / F64(height))
+  Grid(width, height, at(step.longitude / 2.0 - 180.0, step.latitude / 2.0 - 90.0), step)
+}
+
+fn cell_at(center: Point, step: Point) -> Bounds { Grid(1, 1, center, step).bounds(0, 0) }
+
+fn poles_at(pole: Point) -> Poles { Rotation.to_geographic(pole).poles }
+
+// The area on each source cell that has any, by its column and row.
+fn Footprint.areas(self, source: Grid) -> Map<(Int, Int), F64> {
+  var areas = Map<(Int, Int), F64>()
+  rows = @rows_in(source) else return areas
+  for row in rows.first..rows.end {
+    for Overlap { column, area } in @overlaps(source, row, 0, 1 << 40) {
+      if area != 0.0 { areas.get_or_insert((column, row), 0.0) += area }
+    }
+  }
+
+  areas
+}
+
+// These include poles that are on the equator, or not tilted, or all but so.
+const pole_latitudes = [
+  90.0, -90.0, 0.0, 1e-13, 39.25, -45.0, 60.0, 89.9, 89.9999999, -89.9999999999999,
+]
+
+test "between two global grids, every cell of each is shared out in full" (longitude: i8) {
+  for latitude in pole_latitudes {
+    poles = poles_at(at(F64(longitude) * 2.5, latitude))
+    for (target, source) in [
+      (globe(12, 6), globe(8, 4)),
+      (globe(1, 1), globe(5, 3)),
+      (globe(3, 4), globe(1, 1)),
+    ] {
+      var shared = Map<(Int, Int), F64>()
+      for cell in 0..target.width * target.height {
+        footprint = Footprint(target.bounds(cell % target.width, cell / target.width), poles)
+        areas = footprint.areas(source)
+        expect (areas.values().sum() / footprint.area).is_near(1.0, 1e-10)
+        for key, area in areas { shared.get_or_insert(key, 0.0) += area }
+      }
+
+      expect shared.size == source.width * source.height
+      for (column, row), area in shared {
+        expect (area / source.bounds(column, row).area()).is_near(1.0, 1e-10)
+      }
+    }
+  }
+}
+
+test "with no tilt, cells whose borders differ only by rounding don't overlap" {
+  (source, target) = (globe(3600, 1800), globe(1200, 600))
+  poles = poles_at(at(each(180.0, -162.3, 0.7), each(90.0, -90.0)))
+  for column in 0..1200 {
+    areas = Footprint(target.bounds(column, column / 2), poles).areas(source)
+    expect areas.size == 9
+  }
+}
+
+test "with no tilt, a thin overlap is exact" {
+  cell = cell_at(at(0.5 + 1e-9, 0.5), at(1.0, 1.0))
+  footprint = Footprint(cell, poles_at(at(180.0, 90.0)))
+  expect footprint.areas(globe(360, 180)).get((181, 90)) is some(area)
+    and (area / footprint.area).is_near(1e-9, 1e-13)
+}
+
+test "with a tilt, cells only touch across the meridian through both poles" (row: u8) {
+  poles = poles_at(at(-162.0, each(39.25, 0.0, -70.0, 89.99)))
+  (target, source) = (globe(360, 256), globe(360, 180))
+  for column in [0, 179, 180, 359] {
+    for (source_column, _), _ in Footprint(target.bounds(column, Int(row)), poles).areas(source) {
+      is_east_in_source = (source_column - 18).floor_mod(360) < 180
+      expect is_east_in_source == (column < 180)
+    }
+  }
+}
+
+test "however small a cell is, it's found whole in the cell where its center goes" {
+  rotation = Rotation.to_geographic(at(-162.0, each(90.0, -90.0, 39.25)))
+  center = at(each(12.34, 359.1), each(-56.7, 89.9, 90.0))
+  size = each(1e-2, 1e-6, 1e-9, 1e-13, 1e-300)
+  source = Grid(36, 18, at(-171.3, -85.0), at(10.0, 10.0))
+  footprint = Footprint(cell_at(center, at(size, size)), rotation.poles)
+  areas = footprint.areas(source)
+  expect areas.size == 1
+  expect (areas.values().sum() / footprint.area).is_near(1.0, 1e-4)
+
+  moved = rotation.apply(at(center.longitude, min(center.latitude, 89.999)))
+  bounds = source.bounds(areas.keys()[0].0, areas.keys()[0].1)
+  expect bounds.latitudes.low < moved.latitude < bounds.latitudes.high
+  expect (moved.longitude - bounds.longitudes.low).floor_mod(360.0) < 10.0
+}
+
+test "a cell that's outside the source needs no rows" {
+  source = Grid(3, 3, at(0.0, 0.0), at(1.0, 1.0))
+  poles = poles_at(at(180.0, each(90.0, 89.9)))
+  center = each(at(10.0, 1.0), at(1.0, 10.0), at(1.0, -10.0))
+  expect Footprint(cell_at(center, at(1.0, 1.0)), poles).rows_in(source) is none
+}
+
+test "a row's overlaps are the same when they're listed a few at a time" {
+  source = globe(20, 3)
+  footprint =
+    Footprint(cell_at(at(10.0, 0.0), at(300.0, 100.0)), poles_at(at(30.0, each(90.0, 70.0))))
+  limit = each(1, 3, 7)
+  pieces = List.filled_by(40, piece => footprint.overlaps(source, 1, piece * limit, limit))
+  expect pieces.all(piece => piece.size <= limit)
+  expect pieces.flat_map(piece => piece) == footprint.overlaps(source, 1, 0, 1000)
+}
