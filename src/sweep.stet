@@ -1,0 +1,109 @@
+// Averages a batch of target cells in one pass over the source's rows.
+//
+// A sweep names the row that it needs, and is then given just that row. It never sees the cache, so
+// the budget can't change the order of its sums, and a target cell may span any number of rows.
+import parallel
+import ./footprint { Footprint }
+import ./grid { Grid, Index, Indexes }
+import ./raster { Header }
+import ./sphere { Poles }
+import ./tally { Measure, Tally }
+
+// A step has only so much work, so that a signal is noticed soon however large the cells are.
+pub data StepSize { cells: Int = 1 << 12, overlaps: Int = 1 << 18 } where 1 <= cells <= overlaps
+
+// The target's cells from the one numbered `start` onward. They're numbered row by row.
+pub data Batch { target: Grid, start: Int, size: Size, source: Header, poles: Poles }
+
+fn Batch.footprint(self, offset: Int) -> Footprint {
+  cell = @start + offset
+  Footprint(@target.bounds(cell % @target.width, cell / @target.width), @poles)
+}
+
+// `rows` are the source's rows that the cell still needs, and it has had `overlaps_done` of the
+// overlaps in the first.
+data Progress { rows: Indexes, overlaps_done: Int = 0, tally: Tally }
+
+// A cell that isn't finished has its offset in one of the last three lists.
+pub type Sweep {
+  batch: Batch,
+  step_size: StepSize,
+  cells: List<Progress>,
+  this_row: List<Int> = [],
+  next_row: List<Int> = [],
+  waiting: List<Int>,  // Those that begin soonest are last.
+}
+
+pub fn Sweep.new(batch: Batch, step_size: StepSize = StepSize {}) -> Sweep {
+  cells = parallel.filled_by(batch.size, offset => Progress {
+    rows: batch.footprint(offset).rows_in(batch.source.grid) else Indexes { first: 0, end: 0 },
+    tally: Tally(),
+  })
+
+  var waiting = List<Int>()
+  for offset, cell in cells {
+    if cell.rows.size() > 0 { waiting.push(offset) }
+  }
+
+  waiting.sort_by_int(offset => -cells[offset].rows.first)
+  var sweep = Sweep { batch, step_size, cells, waiting }
+  sweep.begin_row()
+  sweep
+}
+
+// Returns none once every cell is finished.
+pub fn Sweep.needed_row(self) -> Index? { @cells[try @this_row.last()].rows.first }
+
+// `bytes` are those of the row that's needed.
+pub fn Sweep.step(edit self, bytes: [u8]) {
+  require not @this_row.is_empty()
+
+  offsets = @this_row.split_off(max(@this_row.size - @step_size.cells, 0))
+  limit = @step_size.overlaps / offsets.size
+  advanced = parallel.map(offsets, offset => @cells[offset].advanced(@batch, offset, bytes, limit))
+  for index, cell in advanced {
+    @cells[offsets[index]] = cell
+    if cell.overlaps_done > 0 {
+      @this_row.push(offsets[index])
+    } else if cell.rows.size() > 0 {
+      @next_row.push(offsets[index])
+    }
+  }
+
+  if @this_row.is_empty() { @begin_row() }
+}
+
+// Rows that no cell needs are passed over.
+fn Sweep.begin_row(edit self) {
+  swap(edit @this_row, edit @next_row)
+  while @waiting.last() is some(offset) {
+    if @needed_row() is some(row) and row < @cells[offset].rows.first { break }
+    @this_row.push(offset)
+    _ = @waiting.pop()
+  }
+}
+
+// Adds up to `limit` more of the overlaps in the cell's first row.
+fn Progress.advanced(self, batch: Batch, offset: Int, bytes: [u8], limit: Int) -> Progress {
+  overlaps = batch.footprint(offset).overlaps(batch.source.grid, @rows.first, @overlaps_done, limit)
+  var tally = @tally
+  for overlap in overlaps {
+    bits = bytes.le32(overlap.column * raster.cell_size) else panic("a row has every column")
+    tally.add(raster.decode_cell(bits, batch.source.marker), overlap.area)
+  }
+
+  if overlaps.size < limit {
+    Progress { rows: Indexes { ..@rows, first: @rows.first + 1 }, tally }
+  } else {
+    Progress { rows: @rows, overlaps_done: @overlaps_done + limit, tally }
+  }
+}
+
+// Each is none if it's missing.
+pub fn Sweep.results(self, measure: Measure) -> List<F32?> {
+  require @this_row.is_empty()
+
+  parallel.filled_by(@cells.size, offset => {
+    @cells[offset].tally.result(measure, @batch.footprint(offset).area)
+  })
+}
