@@ -117,6 +117,71 @@ test "in the source's rim, the fallback still reaches less than one cell" with s
   })
 }
 
+test "a mean is weighted by area on the sphere, and needs only two rows of cache" with scenarios {
+  with_globe(() => {
+    write_file("in", raster_of(Grid(2, 2, at(0.0, 0.0), at(20.0, 60.0)), [8.0, 10.0, 0.0, 48.0]))
+    target = "--size 1x1 --first 10,30 --step 40,120"
+    expect cells_from("{unrotated} {target} --method area --cache 16") == [14.0]
+  })
+}
+
+test "a place that the source repeats counts once" with scenarios {
+  with_globe(() => {
+    write_file("in", raster_of(Grid(4, 1, at(0.0, 0.0), at(120.0, 60.0)), [8.0, 10.0, 12.0, 8.0]))
+    target = "--size 2x1 --first 30,0 --step 240,60"
+    expect cells_from("--to rotated --pole 180,90 {target} --method area") == [9.25, 10.25]
+  })
+}
+
+test "--min-cover is the cover that a mean needs, which --method cover writes" with scenarios {
+  with_globe(() => {
+    cells: List<F32> = [8.0, 12.0, marker, 3.0, 40.0]
+    write_file("in", raster_of(Grid(5, 1, at(0.0, 0.0), at(4.0, 4.0)), cells))
+    row = "{unrotated} --size 4x1 --step 8,4"
+    means = "{row} --first 2,0 --method area"
+    expect cells_from(means) == [10.0, marker, marker, marker]
+    expect cells_from("{means} --min-cover {each("0", "0.5", "0.501")}")
+      == [10.0, 3.0, 40.0, marker]
+    expect cells_from("{means} --min-cover {each("0.5011", "1")}") == [10.0, marker, marker, marker]
+    expect cells_from("{row} --first 5,0 --method cover") == [0.625, 0.875, 0.125, 0.0]
+
+    expect run_command("in out {means} --stats").stderr == "cells: 4, missing: 3, blocks read: 1\n"
+    expect run_command("in out {row} --first 2,9 --method cover --stats").stderr
+      == "cells: 4, missing: 0, blocks read: 0\n"
+  })
+}
+
+test "a target cell may contain the source's pole, or be the whole sphere" with scenarios {
+  with_globe(() => {
+    tilted = "--to geographic --pole -162,39.25 --size 1x1"
+    whole = "{tilted} --first 0,0 --step 360,180"
+    expect cells_from("{whole} --method area --min-cover 0.875") == [90.0 / 7.0]
+    expect cells_from("{whole} --method cover") == [0.875]
+
+    cells: List<F32> = [marker, 40.0, marker, 3.0, 3.0, 3.0]
+    write_file("in", raster_of(Grid(3, 2, at(0.0, 0.0), at(120.0, 60.0)), cells))
+    expect cells_from("{tilted} --first 200,40 --step 120,20 --method area") == [3.0]
+  })
+}
+
+test "with no rotation, averaging onto the same grid gives the same file" with scenarios {
+  with_globe(() => {
+    _ = cells_from("{unrotated} {globe_grid} --method area --min-cover {each(0, 1)}")
+    expect read_file_bytes("out") == globe()
+  })
+}
+
+test "a mean or a cover that equals the marker is moved up" with scenarios {
+  with_globe(() => {
+    var source = Header { grid: Grid(2, 1, at(0.0, 0.0), at(2.0, 2.0)), marker: 0.0 }.encode()
+    for cell in [F32(-1.0), 1.0] { source.put_le32(cell.bits()) }
+    write_file("in", source)
+    target = "{unrotated} --size 2x1 --first 1,0 --step 4,2"
+    expect cells_from("{target} --method area") == [F32.from_bits(1), 0.0]
+    expect cells_from("{target} --method cover") == [1.0, F32.from_bits(1)]
+  })
+}
+
 test "any command line gives the model's file" (case: Case, extra_budget: u8) with scenarios {
   arguments = [
     "in out --to {case.to.name} --pole {case.pole_longitude},{case.pole_latitude} --size 15x9",
@@ -179,6 +244,29 @@ test "a mistake in the command line exits with 2" with scenarios {
     expect_refusal("{with_pole} --size 1x1 --step 0,1", 2, "the longitude step must be above 0")
     expect_refusal("{with_pole} --size 1x92 --step 1,1", 2, "every row's latitude")
     expect_refusal("in ./in {unrotated} {globe_grid}", 2, "TARGET is the same file as SOURCE")
+  })
+}
+
+test "a wrong share, or an option that the method doesn't have, exits with 2" with scenarios {
+  with_globe(() => {
+    command = "in out {unrotated} {globe_grid}"
+    for share in ["1.5", "1.0001", "-0.1", "nan", "inf", "half", "50%"] {
+      expect_refusal("{command} --method area --min-cover {share}", 2, "--min-cover")
+    }
+
+    for method in ["", "--method bilinear", "--method nearest", "--method cover"] {
+      expect_refusal("{command} {method} --min-cover 1", 2, "--min-cover is only for")
+    }
+
+    for method in ["area", "cover"] {
+      for fallback in ["nearest", "missing"] {
+        expect_refusal(
+          "{command} --method {method} --fallback {fallback}",
+          2,
+          "--fallback is only for",
+        )
+      }
+    }
   })
 }
 

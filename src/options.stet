@@ -2,9 +2,10 @@
 import cli
 import settings
 import ./grid { Count, Grid }
-import ./reproject { Job }
-import ./sampling { Fallback, Method }
+import ./reproject { Job, Sampler }
+import ./sampling { Fallback }
 import ./sphere { Point, Rotation }
+import ./tally { Share }
 
 // Reprojects a raster between rotated-pole and geographic coordinates. Angles are in degrees.
 pub data Options {
@@ -16,10 +17,14 @@ pub data Options {
   first: Degrees,  // the center of the target's first cell
   step: Degrees,  // from one of the target's cells to the next
   method: Method = :bilinear,  // how to sample the source
-  fallback: Fallback = :nearest,  // what to give if a needed cell is missing
+  fallback: Fallback?,  // what to give if a needed cell is missing, which is nearest by default
+  min_cover: Share?,  // how much of a cell a mean needs on valid data, which is 1 by default
   cache: Budget = Budget { bytes: 64 << 20 },  // the most bytes of source rows to keep
   stats: Bool,  // report how many cells are missing and blocks were read
 }
+  where min_cover is none or method == :area, "--min-cover is only for --method area",
+    fallback is none or method is :bilinear | :nearest,
+    "--fallback is only for --method bilinear or nearest"
 
 pub Options is cli.Cli {
   source as "SOURCE",
@@ -31,12 +36,12 @@ pub Options is cli.Cli {
   step as "--step LON,LAT",
   method as "--method",
   fallback as "--fallback",
+  min_cover as "--min-cover SHARE",
   cache as "--cache BYTES"
 }
 
 pub spec fn Options.asks_for(self, job: Job) -> Bool {
-  job.method == @method
-    and job.fallback == @fallback
+  @asks_for_method(job.method)
     and job.target.width == @size.width
     and job.target.height == @size.height
     and identical(job.target.first, @first.point)
@@ -47,10 +52,21 @@ pub spec fn Options.asks_for(self, job: Job) -> Bool {
     })
 }
 
+spec fn Options.asks_for_method(self, method: reproject.Method) -> Bool {
+  match method {
+    :at_center(sampler) => (@method, sampler.method) is (:bilinear, :bilinear)
+        | (:nearest, :nearest)
+      and sampler.fallback == (@fallback else :nearest)
+    :over_area(:mean(min_cover)) => @method == :area and min_cover == (@min_cover else 1.0)
+    :over_area(:cover) => @method == :cover
+  }
+}
+
 pub fn Options.job(self) -> Job {
   claim if succeeds { @asks_for(result) }
 
   to_geographic = Rotation.to_geographic(@pole.point)
+  fallback = @fallback else :nearest
   Job {
     target: Grid(@size.width, @size.height, @first.point, @step.point),
     // Centers travel from the target to the source, which is the opposite way to the values.
@@ -58,12 +74,17 @@ pub fn Options.job(self) -> Job {
       :geographic => to_geographic.inverse()
       :rotated => to_geographic
     },
-    method: @method,
-    fallback: @fallback,
+    method: match @method {
+      :bilinear => :at_center(Sampler { method: :bilinear, fallback })
+      :nearest => :at_center(Sampler { method: :nearest, fallback })
+      :area => :over_area(:mean(@min_cover else 1.0))
+      :cover => :over_area(:cover)
+    },
   }
 }
 
 pub type Coordinates = geographic | rotated
+pub type Method = bilinear | nearest | area | cover
 
 pub data Degrees { point: Point }
 

@@ -1,15 +1,22 @@
-// Fills the target grid, by rotating each cell's center into the source and sampling it there.
+// Fills the target grid, by rotating each cell into the source. There it's sampled at its center,
+// or averaged over its area.
 import io
 import parallel
 import ./grid { Grid, Position }
 import ./interruption
 import ./raster { Header }
-import ./sampling { Fallback, Method }
+import ./sampling { Fallback }
 import ./source { Source, neighbors_in }
 import ./sphere { Rotation }
+import ./sweep { Batch, Sweep }
+import ./tally { Measure }
 
 // `to_source` takes the target's coordinates to the source's.
-pub data Job { target: Grid, to_source: Rotation, method: Method, fallback: Fallback }
+pub data Job { target: Grid, to_source: Rotation, method: Method }
+
+pub type Method = at_center(Sampler) | over_area(Measure)
+
+pub data Sampler { method: sampling.Method, fallback: Fallback }
 
 // One target row curves across many source rows, often more than the cache holds, so visiting the
 // cells in their own order would read those blocks again for every row. Instead, each batch of
@@ -39,7 +46,9 @@ pub fn Job.run(
         if (old source).mirrors(contents) and (old source).has_read(contents) {
           every offset in 0..bytes.size / 4 {
             position = @position_of(header.grid, first + offset)
-            bytes.le32(4 * offset) == @bits_at(contents, header, position)
+            if @method is :at_center(sampler) {
+              bytes.le32(4 * offset) == sampler.bits_at(contents, header, position)
+            }
           }
         }
       }
@@ -63,10 +72,18 @@ pub fn Job.run(
     }
 
     start = batch * batch_size
-    positions = @positions_in(source.header.grid, start, min(batch_size, total - start))
+    size = min(batch_size, total - start)
+    cells = match @method {
+      :at_center(sampler) => {
+        positions = @positions_in(source.header.grid, start, size)
 
-    // Every other batch runs backward, so that it begins among the blocks that are still cached.
-    cells = @sample_all(edit source, positions, backward: batch % 2 == 1)
+        // Every other batch runs backward, so that it begins among the blocks that are still
+        // cached.
+        sampler.sample_all(edit source, positions, backward: batch % 2 == 1)
+      }
+      :over_area(measure) => average_all(edit source, @batch(source.header, start, size), measure)
+    }
+
     missing += cells.count(cell => cell is none)
     write(raster.encode_cells(cells, marker), add)
     interruption.check()
@@ -77,6 +94,21 @@ pub fn Job.run(
 
 // A claim can't name a callback's calls, so all output goes through here.
 fn write(bytes: [u8], add: fn([u8]) fails io.Error) { add(bytes) }
+
+fn Job.batch(self, source: Header, start: Int, size: Size) -> Batch {
+  Batch { target: @target, start, size, source, poles: @to_source.poles }
+}
+
+fn average_all(edit source: Source, batch: Batch, measure: Measure) -> List<F32?> {
+  var pass = Sweep(batch)
+  while pass.needed_row() is some(row) {
+    source.fetch_row(row)
+    pass.step(source.fetched_row(row))
+    interruption.check()
+  }
+
+  pass.results(measure)
+}
 
 // Finds `count` of the target's centers in the source, from the cell numbered `start` onward.
 fn Job.positions_in(self, source_grid: Grid, start: Int, count: Size) -> List<Position?> {
@@ -90,7 +122,12 @@ fn Job.positions_in(self, source_grid: Grid, start: Int, count: Size) -> List<Po
 }
 
 // A cell that's outside the source has no position, and is missing.
-fn Job.sample_all(self, edit source: Source, positions: [Position?], backward: Bool) -> List<F32?> {
+fn Sampler.sample_all(
+  self,
+  edit source: Source,
+  positions: [Position?],
+  backward: Bool,
+) -> List<F32?> {
   claim source.has_same_file_as(old source)
   claim if succeeds { result.size == positions.size }
   claim every contents: List<u8> {
@@ -149,18 +186,23 @@ spec fn Job.position_of(self, source_grid: Grid, cell: Int) -> Position? {
 }
 
 // What the source file gives at a position. Neither the cache nor the batches come into it.
-spec fn Job.value_at(self, contents: [u8], header: Header, position: Position?) -> F32? {
+spec fn Sampler.value_at(self, contents: [u8], header: Header, position: Position?) -> F32? {
   sampling.sample(neighbors_in(contents, header, try position), @method, @fallback)
 }
 
-spec fn Job.bits_at(self, contents: [u8], header: Header, position: Position?) -> u32 {
+spec fn Sampler.bits_at(self, contents: [u8], header: Header, position: Position?) -> u32 {
   raster.encode_cell(@value_at(contents, header, position), header.marker)
 }
 
 // In terms of the two files alone: beside a missing cell, what's written is the marker, or else the
 // very bits of one of the four cells, which isn't missing.
-pub proof fn missing_is_never_blended(job: Job, contents: List<u8>, header: Header, at: Position) {
-  spec written = job.bits_at(contents, header, at)
+pub proof fn missing_is_never_blended(
+  sampler: Sampler,
+  contents: List<u8>,
+  header: Header,
+  at: Position,
+) {
+  spec written = sampler.bits_at(contents, header, at)
   spec columns = [at.columns.before, at.columns.after]
   spec rows = [at.rows.before, at.rows.after]
   claim if any row in rows {
@@ -175,9 +217,14 @@ pub proof fn missing_is_never_blended(job: Job, contents: List<u8>, header: Head
 }
 
 // A result reads back as missing exactly when it is missing, and then it's the marker.
-pub proof fn marker_means_missing(job: Job, contents: List<u8>, header: Header, at: Position?) {
-  spec written = job.bits_at(contents, header, at)
-  spec is_missing = job.value_at(contents, header, at) is none
+pub proof fn marker_means_missing(
+  sampler: Sampler,
+  contents: List<u8>,
+  header: Header,
+  at: Position?,
+) {
+  spec written = sampler.bits_at(contents, header, at)
+  spec is_missing = sampler.value_at(contents, header, at) is none
   claim (written == header.marker.bits()) == is_missing
   claim (raster.decode_cell(written, header.marker) is none) == is_missing
 }

@@ -19,8 +19,7 @@ fn run(case: Case, budget: Budget, batch_size: BatchSize) -> Outcome {
   job = Job {
     target: Grid(15, 9, at(target_first.0, target_first.1), at(target_step.0, target_step.1)),
     to_source: if case.to == :geographic { rotation.inverse() } else { rotation },
-    method: case.method,
-    fallback: case.fallback,
+    method: :at_center(Sampler { method: case.method, fallback: case.fallback }),
   }
 
   var input = Source(file, budget), output = List<u8>()

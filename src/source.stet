@@ -109,6 +109,24 @@ fn Source.cell(edit self, column: Index, row: Index) -> F32? {
   raster.decode_cell(bits, @header.marker)
 }
 
+// Brings a row into the cache, where it stays until the next read.
+pub fn Source.fetch_row(edit self, row: Index) {
+  require row < @header.grid.height
+
+  block = @blocks.index_of(row)
+  _ = @cache.find_index(block) else @load(block)
+}
+
+// Returns the bytes of the row that was just fetched.
+pub fn Source.fetched_row(self, row: Index) -> [u8] {
+  require row < @header.grid.height
+
+  block = @blocks.index_of(row)
+  slot = @cache.peek_index(block) else panic("the row was just fetched")
+  start = (row - @blocks.rows_of(block).first) * @header.row_size()
+  @cache.value(slot)[start..start + @header.row_size()]
+}
+
 // Reads a block into the cache, and returns its slot there.
 fn Source.load(edit self, block: Index) -> Int {
   proved require @blocks.rows_of(block).first < @blocks.height

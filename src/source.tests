@@ -32,6 +32,16 @@ test "any reads give the file's cells, within any budget" (reads: [(Column, Row)
   }
 }
 
+test "any rows are the file's, within any budget" (rows: [Row], budget: Budget) {
+  file = open_numbered()
+  var source = Source(file, budget)
+  for row in rows {
+    source.fetch_row(row)
+    expect source.fetched_row(row) == Fs.files["numbered"][52 + row * row_size..][..row_size]
+    expect source.cache.entries.sum(entry => entry.value.size) <= budget
+  }
+}
+
 test "blocks are read on demand, and the least recently used one is evicted" {
   file = open_numbered()
   var source = Source(file, 2 * row_size)
