@@ -200,6 +200,69 @@ test "any command line gives the model's file" (case: Case, extra_budget: u8) wi
   })
 }
 
+// Runs the command on a case's source, and returns the means with any cover, and then the covers.
+fn means_and_covers(case: Case, target: Str) -> (List<F32>, List<F32>) {
+  write_file("in", case.source_file())
+  rotation = "--to {case.to.name} --pole {case.pole_longitude},{case.pole_latitude}"
+  (
+    cells_from("{rotation} {target} --method area --min-cover 0 --cache 64"),
+    cells_from("{rotation} {target} --method cover"),
+  )
+}
+
+table CellSize | degrees: (F64, F64) {
+  small        | (9.1, 8.3)
+  large        | (70.3, 55.7)
+  ring         | (360.0, 7.1)
+  wedge        | (6.7, 180.0)
+}
+
+test "any target cell has the model's mean and cover" (
+  case: Case,
+  longitude: model.PoleLongitude,
+  latitude: model.PoleLatitude,
+  size: CellSize,
+) with scenarios {
+  center = (F64(longitude) + 0.123, F64(latitude))
+  step = size.degrees
+  expected = case.averaged(center, step)
+  scenarios.run(main, autostart: false, () => {
+    target = "--size 1x1 --first {center.0},{center.1} --step {step.0},{step.1}"
+    (means, covers) = means_and_covers(case, target)
+    expect F64(covers[0]).is_near(expected.area, 1e-4)
+    if covers[0] == 0.0 {
+      expect means[0].bits() == case.marker_value().bits()
+    } else {
+      // The model's values are under 256.
+      expect (F64(means[0]) * F64(covers[0])).is_near(expected.total, 256.0 * 1e-4)
+    }
+  })
+}
+
+type Few = Int where 1 <= it <= 9
+
+test "averaging neither makes nor loses rain" (case: Case, width: Few, height: Few) with scenarios {
+  step = at(360.0 / F64(width), 180.0 / F64(height))
+
+  // The first and last rows are centered on the poles, and so are half as high.
+  target = "--size {width}x{height + 1} --first 0,90 --step {step.longitude},-{step.latitude}"
+  scenarios.run(main, autostart: false, () => {
+    (means, covers) = means_and_covers(case, target)
+    var total = 0.0
+    for index, cover in covers {
+      [north, south] = [-0.5, 0.5].map(half => {
+        ((F64(index / width) + half) * step.latitude).clamp(0.0, 180.0).to_radians().cos()
+      }) else panic("a cell has two sides")
+
+      area = step.longitude.to_radians() * (north - south)
+      if cover > 0.0 { total += F64(means[index]) * F64(cover) * area }
+    }
+
+    expected = case.whole_source().total
+    expect total.is_near(expected, 1e-6 * expected)
+  })
+}
+
 test "--cache sets the size of the blocks that are read" with scenarios {
   layout = Grid(1024, 16, at(0.0, 0.0), at(0.25, 1.0))  // Each row takes 4K.
   first_column = "in out {unrotated} --size 1x16 --first 0,0 --step 1,1 --stats"

@@ -1,5 +1,5 @@
 // A slow model of a whole run, which shares no code with the tool. It rotates by spherical
-// trigonometry, and looks at every source cell for every target cell.
+// trigonometry. It samples by looking at every source cell, and averages by numerical integration.
 import ./options { Coordinates }
 import ./sampling { Fallback, Method }
 
@@ -149,4 +149,91 @@ pub fn Case.expect_target(self, file: [u8]) -> Int {
   }
 
   missing
+}
+
+// The index of the nearest source cell to a target's point, or none if that's outside the source.
+fn Case.owner(self, longitude: F64, latitude: F64) -> Int? {
+  (source_longitude, source_latitude) = @in_source(longitude, latitude)
+  column = try (try @region.column_at(source_longitude)).round().to_int()
+  row = try ((source_latitude - @region.south) / @region.north_step).round().to_int(0, height - 1)
+  row * width + column % width
+}
+
+// An area on valid cells, and the sum of value times area there.
+pub data Sums { area: F64 = 0.0, total: F64 = 0.0 }
+
+fn Sums.plus(self, other: Sums, weight: F64 = 1.0) -> Sums {
+  Sums { area: @area + weight * other.area, total: @total + weight * other.total }
+}
+
+// Integrates along one of the target's meridians, and finds the source's borders by bisection.
+fn Case.along(self, longitude: F64, south: F64, north: F64) -> Sums {
+  owner = @owner(longitude, south)
+  is_uniform = north - south < 1.0 and owner == @owner(longitude, north)
+  if not is_uniform and north - south > 1e-5 {
+    middle = (south + north) / 2.0
+    return @along(longitude, south, middle).plus(@along(longitude, middle, north))
+  }
+
+  value = @value(owner else return Sums {}) else return Sums {}
+  area = north.to_radians().sin() - south.to_radians().sin()
+  Sums { area, total: area * value }
+}
+
+data Meridian { longitude: F64, sums: Sums }
+
+// Integrates from one meridian to another, and halves the strip until the trapezoid rule fits.
+fn Case.across(self, west: Meridian, east: Meridian, south: F64, north: F64) -> Sums {
+  longitude = (west.longitude + east.longitude) / 2.0
+  middle = Meridian { longitude, sums: @along(longitude, south, north) }
+  degrees = east.longitude - west.longitude
+  bend = west.sums.plus(east.sums).plus(middle.sums, -2.0)
+  if degrees > 2.0 or degrees * (bend.area.abs() + bend.total.abs() / 256.0) > 2e-5 {
+    return @across(west, middle, south, north).plus(@across(middle, east, south, north))
+  }
+
+  Sums {}.plus(west.sums.plus(east.sums).plus(middle.sums, 4.0), degrees.to_radians() / 6.0)
+}
+
+// The sums over a target cell, each divided by the cell's area. So the first is its cover.
+pub fn Case.averaged(self, center: (F64, F64), step: (F64, F64)) -> Sums {
+  (south, north) = (max(center.1 - step.1 / 2.0, -90.0), min(center.1 + step.1 / 2.0, 90.0))
+  [west, east] = [center.0 - step.0 / 2.0, center.0 + step.0 / 2.0].map(longitude => {
+    Meridian { longitude, sums: @along(longitude, south, north) }
+  }) else panic("a cell has two sides")
+
+  area = step.0.to_radians() * (north.to_radians().sin() - south.to_radians().sin())
+  Sums {}.plus(@across(west, east, south, north), 1.0 / area)
+}
+
+// The sums over the whole source, from the widths and heights of its cells.
+pub fn Case.whole_source(self) -> Sums {
+  step = @region.east_step
+  gap = 360.0 - F64(width - 1) * step
+  var sums = Sums {}
+  for index in 0..width * height {
+    value = @value(index) else continue
+    column = index % width
+    degrees = if 0 < column < width - 1 or not @region.is_global {
+      step
+    } else if gap >= 0.0 {
+      (step + gap) / 2.0
+    } else if column == 0 {
+      step / 2.0
+    } else {
+      step / 2.0 + gap
+    }
+
+    latitude = @region.south + F64(index / width) * @region.north_step
+    sines = [-0.5, 0.5].map(half => {
+      (latitude + half * @region.north_step).clamp(-90.0, 90.0).to_radians().sin()
+    })
+
+    sums = sums.plus(
+      Sums { area: 1.0, total: value },
+      degrees.to_radians() * (sines[1] - sines[0]).abs(),
+    )
+  }
+
+  sums
 }

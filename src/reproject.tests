@@ -13,13 +13,18 @@ fn at(longitude: F64, latitude: F64) -> Point { Point { longitude, latitude } }
 data Outcome { file: List<u8>, missing: Int, blocks_read: Int }
 
 fn run(case: Case, budget: Budget, batch_size: BatchSize) -> Outcome {
+  sampler = Sampler { method: case.method, fallback: case.fallback }
+  run_by(:at_center(sampler), case, budget, batch_size)
+}
+
+fn run_by(method: Method, case: Case, budget: Budget, batch_size: BatchSize) -> Outcome {
   Fs.files["source"] = case.source_file()
   file = io.open("source")
   rotation = Rotation.to_geographic(at(F64(case.pole_longitude), F64(case.pole_latitude)))
   job = Job {
     target: Grid(15, 9, at(target_first.0, target_first.1), at(target_step.0, target_step.1)),
     to_source: if case.to == :geographic { rotation.inverse() } else { rotation },
-    method: :at_center(Sampler { method: case.method, fallback: case.fallback }),
+    method,
   }
 
   var input = Source(file, budget), output = List<u8>()
@@ -36,8 +41,16 @@ test "budget and batch size never change the result" (case: Case, budget: Budget
   expect run(case, budget, size).file == run(case, 400, 200).file
 }
 
+test "nor do they change a mean or a cover" (case: Case, budget: Budget, size: BatchSize) {
+  for measure in [Measure.mean(0.5), :cover] {
+    method: Method = :over_area(measure)
+    expect run_by(method, case, budget, size).file == run_by(method, case, 400, 200).file
+  }
+}
+
 test "a batch doesn't read a block over and over, even with room for only two rows" (case: Case) {
   expect run(case, 64, 200).blocks_read <= model.height
+  expect run_by(:over_area(:cover), case, 64, 200).blocks_read <= model.height
 }
 
 test "the next batch begins among the blocks that are still cached" {
