@@ -112,3 +112,87 @@ test "a row's overlaps are the same when they're listed a few at a time" {
   expect pieces.all(piece => piece.size <= limit)
   expect pieces.flat_map(piece => piece) == footprint.overlaps(source, 1, 0, 1000)
 }
+
+type Digits = Int where 0 <= it <= 6
+type Quarters = Int where 0 <= it <= 12
+type Sectors = Int where 1 <= it <= 12
+type Nudge = Int where 0 <= it <= 16
+
+// The cap of a few rows around a pole, each of which is `size` degrees high.
+fn cap(sectors: Sectors, rows: grid.Count, size: F64, north: F64) -> Grid {
+  step = at(360.0 / F64(sectors), -north * size)
+  Grid(sectors, rows, at(step.longitude / 2.0, north * (90.0 - size / 2.0)), step)
+}
+
+// The poles are a whole number of quarter cells apart, or nearly, so borders often pass through a
+// pole or a corner, or graze each other.
+test "around two poles that are close together, small cells are shared out in full" (
+  digits: Digits,
+  quarters: Quarters,
+  nudge: Nudge,
+  sectors: (Sectors, Sectors),
+  longitude: i8,
+) {
+  size = F64(10.0).powi(-digits)
+  allowed = 1e-10 / size  // That's 0.01% for the smallest cells.
+  apart = size * (F64(quarters) / 4.0 + F64(10.0).powi(-nudge))
+  for (north, tilt) in [(1.0, 1.0), (-1.0, 1.0), (1.0, -1.0), (-1.0, -1.0)] {
+    poles = poles_at(at(F64(longitude) * 2.5, tilt * (90.0 - apart)))
+    (target, source) = (cap(sectors.0, 9, size, north), cap(sectors.1, 4, size, north * tilt))
+    whole_source = cap(sectors.1, 14, size, north * tilt)
+    var shared = Map<(Int, Int), F64>()
+    for cell in 0..target.width * target.height {
+      footprint = Footprint(target.bounds(cell % target.width, cell / target.width), poles)
+      expect (footprint.areas(whole_source).values().sum() / footprint.area).is_near(1.0, allowed)
+      for key, area in footprint.areas(source) { shared.get_or_insert(key, 0.0) += area }
+    }
+
+    expect shared.size == source.width * source.height
+    for (column, row), area in shared {
+      expect (area / source.bounds(column, row).area()).is_near(1.0, allowed)
+    }
+  }
+}
+
+type Halves = Int where -2 <= it <= 2
+
+test "a small cell has the same overlaps as a target that it has as a source" (
+  digits: Digits,
+  latitude: i8,
+  offset: (Halves, Halves),
+  nudge: Nudge,
+) {
+  size = F64(10.0).powi(-digits)
+  allowed = 1e-10 / size  // That's 0.01% for the smallest cells.
+  rotation = Rotation.to_geographic(at(-162.0, F64(latitude) * 0.625))
+  shift = size * F64(10.0).powi(-nudge)
+
+  // These are the other system's pole, another place on the shared meridian, and one that's off it.
+  for place in [at(0.0, rotation.poles.latitude), at(0.0, 0.0), at(90.0, 0.0), at(-33.0, 44.0)] {
+    center = at(
+      place.longitude + size * F64(offset.0) / 2.0 + shift,
+      place.latitude + size * F64(offset.1) / 2.0,
+    )
+    rotated = Grid(1, 1, center, at(size, size))
+    moved = rotation.apply(place)
+    geographic = if moved.latitude > 89.99999 {
+      cap(8, 4, size, 1.0)
+    } else {
+      if moved.latitude.abs() > 80.0 { continue }
+      step = at(size / moved.latitude.to_radians().cos(), size)
+      Grid(8, 8, at(moved.longitude - 3.5 * step.longitude, moved.latitude - 3.5 * size), step)
+    }
+
+    footprint = Footprint(rotated.bounds(0, 0), rotation.poles)
+    areas = footprint.areas(geographic)
+    var errors = 0.0
+    for cell in 0..geographic.width * geographic.height {
+      (column, row) = (cell % geographic.width, cell / geographic.width)
+      back = Footprint(geographic.bounds(column, row), rotation.inverse().poles).areas(rotated)
+      errors += (back.values().sum() - (areas.get((column, row)) else 0.0)).abs()
+    }
+
+    expect errors <= allowed * footprint.area
+    expect (areas.values().sum() / footprint.area).is_near(1.0, allowed)
+  }
+}
