@@ -113,13 +113,30 @@ fn Arc.reaches(self, latitude: F64) -> F64 {
   (if is_from_start { from.t + angle } else { from.t - angle }).clamp(@start.t, @end.t)
 }
 
-// The area in a column that's to the west of the arc. It's positive where the outline runs north
-// and negative where it runs south, so by Green's theorem an outline's arcs add up to what's inside
-// it.
-pub fn Arc.area_in(self, column: Interval) -> F64 {
-  if @longitudes.high <= column.low { return 0.0 }
-  if @longitudes.low >= column.high { return @sign * column.size() * @rise }
+// What arcs add up to in one column. `height` is how far they run north or south inside it.
+pub data Slab { area: F64 = 0.0, height: F64 = 0.0 }
 
+// Adds the area in a column that's to the west of the arc. That's positive where the outline runs
+// north and negative where it runs south, so by Green's theorem, its arcs add up to what's inside.
+pub fn Slab.add(edit self, arc: Arc, column: Interval) {
+  if arc.longitudes.high <= column.low { return }
+  if arc.longitudes.low >= column.high {
+    @area += arc.sign * column.size() * arc.rise
+    return
+  }
+
+  var from = arc.start
+  for t in arc.crossings(column) {
+    to = arc.circle.place(t)
+    @add_piece(arc, from, to, column)
+    from = to
+  }
+
+  @add_piece(arc, from, arc.end, column)
+}
+
+// Each t at which the arc crosses one of the column's borders, in order.
+fn Arc.crossings(self, column: Interval) -> List<F64> {
   span = Interval { low: @start.t, high: @end.t }
   Circle { center, cosine, sine, .. } = @circle
   var cuts = List<F64>()
@@ -132,30 +149,30 @@ pub fn Arc.area_in(self, column: Interval) -> F64 {
   }
 
   cuts.sort_by(t => t)
-  var area = 0.0, from = @start
-  for t in cuts {
-    to = @circle.place(t)
-    area += @circle.area_in(column, from, to)
-    from = to
-  }
-
-  @sign * (area + @circle.area_in(column, from, @end))
+  cuts
 }
 
-// For a piece that crosses neither of the column's borders.
-fn Circle.area_in(self, column: Interval, from: Place, to: Place) -> F64 {
-  middle = longitude_of(@vector((from.t + to.t) / 2.0))
-  if middle <= column.low { return 0.0 }
-  if middle >= column.high { return column.size() * rise(from.latitude, to.latitude) }
+// The piece crosses neither border, so its middle tells which side of them it's on.
+fn Slab.add_piece(edit self, arc: Arc, from: Place, to: Place, column: Interval) {
+  middle = longitude_of(arc.circle.vector((from.t + to.t) / 2.0))
+  if middle >= column.high {
+    @area += arc.sign * column.size() * rise(from.latitude, to.latitude)
+  } else if middle > column.low {
+    @area += arc.sign * arc.circle.area_east_of(column.low, from, to)
+    @height += (to.latitude - from.latitude).abs()
+  }
+}
 
-  // It's the triangle from the nearer pole to both ends, less a sector of the polar cap between the
-  // western border and one end, plus that for the other, plus the circle's bulge past its chord.
+// The area between a meridian and a piece of the circle, which is negative if the piece runs south.
+fn Circle.area_east_of(self, meridian: F64, from: Place, to: Place) -> F64 {
+  // It's the triangle from the nearer pole to both ends, plus the sector from the meridian to one
+  // end, less the sector to the other, plus the circle's bulge past the triangle's side.
   pole = if from.latitude + to.latitude > 0.0 { 1.0 } else { -1.0 }
   near = ((pi / 2.0 - pole * from.latitude) / 2.0).tan()
   far = ((pi / 2.0 - pole * to.latitude) / 2.0).tan()
   between = triangle(near * far, to.longitude - from.longitude)
-    + sector(near * near, from.longitude - column.low)
-    - sector(far * far, to.longitude - column.low)
+    + sector(near * near, from.longitude - meridian)
+    - sector(far * far, to.longitude - meridian)
   bulge = sector(@bend.abs(), to.t - from.t) - triangle(@bend.abs(), to.t - from.t)
   pole * between + @bend.sign() * bulge
 }

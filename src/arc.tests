@@ -21,7 +21,9 @@ fn arcs_of(circle: Circle) -> List<Arc> {
 fn between(low: F64, high: F64) -> Interval { Interval { low, high } }
 
 fn area_inside(arcs: [Arc], column: Interval, band: Interval) -> F64 {
-  arcs.filter_map(arc => arc.within(band)).sum(arc => arc.area_in(column))
+  var slab = Slab {}
+  for part in arcs.filter_map(arc => arc.within(band)) { slab.add(part, column) }
+  slab.area
 }
 
 fn cap_area(radius: F64) -> F64 { 4.0 * pi * (radius / 2.0).sin().powi(2) }

@@ -196,3 +196,13 @@ test "a small cell has the same overlaps as a target that it has as a source" (
     expect (areas.values().sum() / footprint.area).is_near(1.0, allowed)
   }
 }
+
+test "a long, thin cell that slants across tall, thin columns loses none of them" {
+  rotation = Rotation.to_geographic(at(0.0, 39.25))
+  center = at(60.0, 10.0)
+  source = Grid(200_000, 1, at(rotation.apply(center).longitude - 0.1, 0.0), at(1e-6, 180.0))
+  footprint = Footprint(cell_at(center, at(1e-6, 20.0)), rotation.poles)
+
+  // The cell crosses every column.
+  expect footprint.overlaps(source, 0, 0, 1000).count(overlap => overlap.area > 0.0) == 1000
+}

@@ -4,7 +4,7 @@
 // so that each part lies in one half of the sphere, as arcs must. The western half is mirrored.
 import math { pi }
 import vectors { vec3 }
-import ./arc { Arc, Circle }
+import ./arc { Arc, Circle, Slab }
 import ./sphere { Bounds, Interval, Poles }
 
 // An arc's longitude of 0 is the source's `meridian`, and `east` is -1 in the mirrored half.
@@ -97,9 +97,10 @@ pub fn Outline.within(self, latitudes: Interval) -> Outline? {
 pub fn Outline.area_in(self, longitudes: Interval, touch: F64) -> F64 {
   // Measuring from a border that's far from a small cell would magnify its rounding.
   column = longitudes.map(it => (@east * (it - @meridian)).to_radians()).within(@extent.longitudes)
-  if column.size() <= 0.0 { return 0.0 }
+  width = column.size() * @extent.latitudes.nearest_zero().cos()
+  if width <= touch.to_radians() { return 0.0 }
 
-  area = @arcs.sum(arc => arc.area_in(column))
-  length = @extent.latitudes.size() + column.size() * @extent.latitudes.nearest_zero().cos()
-  if area > touch.to_radians() * length { area } else { 0.0 }
+  var slab = Slab {}
+  for arc in @arcs { slab.add(arc, column) }
+  if slab.area > touch.to_radians() * (width + slab.height) { slab.area } else { 0.0 }
 }
