@@ -43,7 +43,12 @@ write_zeros(1, 1)
 for stop in [signal.SIGINT, signal.SIGTERM, signal.SIGHUP, signal.SIGXCPU]:
     check_stops("--size 20000x10000 --first 0,-50 --step 0.01,0.01", stop)
 
-# This one has a single batch, which would read most of 200 GB.
+# This one reads two long rows, and then spends minutes on them without reading again.
+write_zeros(8_000_000, 2)
+check_stops("--size 72x36 --first 1,-87.5 --step 5,5 --method area", signal.SIGINT, delay=0.5)
+
+# Each of these has a single batch, which would read most of 200 GB.
 write_zeros(320_000, 160_000)
 check_stops("--size 720x360 --first 0.1,-89.7 --step 0.5,0.5", signal.SIGINT, delay=0.5)
+check_stops("--size 1x1 --first 0,0 --step 360,180 --method cover", signal.SIGINT, delay=0.5)
 os.remove("in")

@@ -1,5 +1,6 @@
 #!/usr/bin/env python3
-"""Runs the built program on a global 0.1-degree field, into rotated coordinates and back.
+"""Runs the built program on a global 0.1-degree field, into rotated coordinates and back, and
+then averages it down to one degree.
 
 Each cell holds the sine of its geographic latitude, plus a wave in longitude, so the right value
 anywhere is known. The files are written and read here from the layout in README.md alone.
@@ -7,6 +8,7 @@ anywhere is known. The files are written and read here from the layout in README
 import array
 import math
 import os
+import random
 import struct
 import subprocess
 
@@ -34,8 +36,8 @@ def cells(path):
     return array.array("f", contents(path)[HEADER.size:])
 
 
-def reproject(arguments):
-    command = [os.environ["PROGRAM"], *arguments.split(), *GRID.split()]
+def reproject(arguments, grid=GRID):
+    command = [os.environ["PROGRAM"], *arguments.split(), *grid.split()]
     return subprocess.run(command, check=True, capture_output=True)
 
 
@@ -60,3 +62,42 @@ assert contents("back")[:HEADER.size] == contents("field")[:HEADER.size]
 errors = [abs(back - first) for back, first in zip(cells("back"), cells("field"), strict=True)]
 assert max(errors) < 0.0013, max(errors)
 assert sum(errors) / len(errors) < 2e-6, sum(errors) / len(errors)
+
+# Averaging down to one degree gives the field at each cell's center, but for its curvature.
+COARSE = "--size 360x180 --first -179.5,-89.5 --step 1,1"
+AVERAGE = "--to rotated --pole -162,39.25 --method area"
+reproject(f"field means {AVERAGE}", COARSE)
+reproject("field samples --to rotated --pole -162,39.25", COARSE)
+errors = [abs(mean - sample) for mean, sample in zip(cells("means"), cells("samples"), strict=True)]
+assert max(errors[360:-360]) < 0.0015, max(errors[360:-360])
+assert sum(errors) / len(errors) < 2e-4, sum(errors) / len(errors)
+
+# Two rows of cache give the same file, and each row is read once.
+piped = reproject(f"field /dev/stdout {AVERAGE} --cache {8 * WIDTH} --stats", COARSE)
+assert piped.stdout == contents("means")
+assert piped.stderr == f"cells: 64800, missing: 0, blocks read: {HEIGHT}\n".encode(), piped.stderr
+
+
+def total(path, width, step):
+    """The sum of value times area, over a global grid whose first row is the southmost."""
+    values = cells(path)
+    rows = [math.fsum(values[start:start + width]) for start in range(0, len(values), width)]
+    sines = [math.sin(math.radians(row * step - 90)) for row in range(len(rows) + 1)]
+    return step * math.fsum(row * (sines[at + 1] - sines[at]) for at, row in enumerate(rows))
+
+
+# Scattered showers keep their total, and no mean is outside their range.
+chance = random.Random(1)
+showers = array.array("f", bytes(4 * WIDTH * HEIGHT))
+for cell in [0, len(showers) - 1, *chance.sample(range(len(showers)), 2000)]:
+    showers[cell] = chance.uniform(0, 60)
+with open("showers", "wb") as file:
+    file.write(contents("field")[:HEADER.size] + showers.tobytes())
+
+rain = total("showers", WIDTH, STEP)
+reproject(f"showers means {AVERAGE}", COARSE)
+assert math.isclose(total("means", 360, 1), rain, rel_tol=1e-6)
+assert min(cells("means")) == 0 and max(cells("means")) < max(showers)
+
+reproject(f"showers mean {AVERAGE} --cache {8 * WIDTH}", "--size 1x1 --first 0,0 --step 360,180")
+assert math.isclose(cells("mean")[0] * 360 * 2, rain, rel_tol=1e-6)
