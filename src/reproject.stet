@@ -44,10 +44,14 @@ pub fn Job.run(
       first = (write.calls.size - 1) * batch_size
       bytes.size == 4 * min(batch_size, cell_count - first) and every contents: List<u8> {
         if (old source).mirrors(contents) and (old source).has_read(contents) {
-          every offset in 0..bytes.size / 4 {
-            position = @position_of(header.grid, first + offset)
-            if @method is :at_center(sampler) {
+          match @method {
+            :at_center(sampler) => every offset in 0..bytes.size / 4 {
+              position = @position_of(header.grid, first + offset)
               bytes.le32(4 * offset) == sampler.bits_at(contents, header, position)
+            }
+            :over_area(measure) => any cells: List<F32?> {
+              @batch(header, first, bytes.size / 4).gives(contents, measure, cells)
+                and are_written(cells, header.marker, bytes)
             }
           }
         }
@@ -100,8 +104,25 @@ fn Job.batch(self, source: Header, start: Int, size: Size) -> Batch {
 }
 
 fn average_all(edit source: Source, batch: Batch, measure: Measure) -> List<F32?> {
+  proved require identical(batch.source, source.header)
+
+  claim source.has_same_file_as(old source)
+  claim if succeeds { result.size == batch.size }
+  claim every contents: List<u8> {
+    if succeeds and (old source).mirrors(contents) and source.has_read(contents) {
+      source.mirrors(contents) and batch.gives(contents, measure, result)
+    }
+  }
+
   var pass = Sweep(batch)
   while pass.needed_row() is some(row) {
+    invariant source.has_same_file_as(old source) and identical(pass.batch, batch)
+    invariant every contents: List<u8> {
+      if (old source).mirrors(contents) and source.has_read(contents) {
+        source.mirrors(contents) and pass.stays_in_range(contents)
+      }
+    }
+
     source.fetch_row(row)
     pass.step(source.fetched_row(row))
     interruption.check()
@@ -177,6 +198,11 @@ fn visiting_order(positions: [Position?], backward: Bool) -> List<Visit> {
 
 spec fn has_visit(visits: [Visit], cell: Int) -> Bool {
   any visit in visits { visit.cell == cell }
+}
+
+spec fn are_written(cells: [F32?], marker: F32, bytes: [u8]) -> Bool {
+  bytes.size == 4 * cells.size
+    and every offset, cell in cells { bytes.le32(4 * offset) == raster.encode_cell(cell, marker) }
 }
 
 // Where the center of a target cell is in the source. Cells are numbered row by row.

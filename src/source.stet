@@ -113,6 +113,11 @@ fn Source.cell(edit self, column: Index, row: Index) -> F32? {
 pub fn Source.fetch_row(edit self, row: Index) {
   require row < @header.grid.height
 
+  claim @has_same_file_as(old self)
+  claim every contents: List<u8> {
+    if succeeds and (old self).mirrors(contents) and @has_read(contents) { @mirrors(contents) }
+  }
+
   block = @blocks.index_of(row)
   _ = @cache.find_index(block) else @load(block)
 }
@@ -120,6 +125,10 @@ pub fn Source.fetch_row(edit self, row: Index) {
 // Returns the bytes of the row that was just fetched.
 pub fn Source.fetched_row(self, row: Index) -> [u8] {
   require row < @header.grid.height
+
+  claim every contents: List<u8> {
+    if @mirrors(contents) { @header.has_row(contents, row, result) }
+  }
 
   block = @blocks.index_of(row)
   slot = @cache.peek_index(block) else panic("the row was just fetched")

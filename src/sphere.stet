@@ -65,6 +65,10 @@ pub fn rise(from: F64, to: F64) -> F64 {
 // Where each of two systems has the other's north pole. The latitude is the same in both.
 pub data Poles { latitude: F64, longitude_before: F64, longitude_after: F64 }
 
+fn Poles.swapped(self) -> Poles {
+  Poles { ..self, longitude_before: @longitude_after, longitude_after: @longitude_before }
+}
+
 pub type Rotation { matrix: Mat3<F64>, pub readonly poles: Poles } where is_orthonormal(matrix)
 
 fn is_orthonormal(matrix: Mat3<F64>) -> Bool {
@@ -101,9 +105,7 @@ fn turn_about(axis: Vec3<F64>, degrees: F64) -> Mat3<F64> {
 }
 
 pub fn Rotation.inverse(self) -> Rotation {
-  Poles { latitude, longitude_before, longitude_after } = @poles
-  poles = Poles { latitude, longitude_before: longitude_after, longitude_after: longitude_before }
-  Rotation { matrix: @matrix.transpose(), poles }
+  Rotation { matrix: @matrix.transpose(), poles: @poles.swapped() }
 }
 
 // The result's longitude is from -180 to 180.

@@ -3,11 +3,13 @@
 // A sweep names the row that it needs, and is then given just that row. It never sees the cache, so
 // the budget can't change the order of its sums, and a target cell may span any number of rows.
 import parallel
-import ./footprint { Footprint }
+import ./footprint { Footprint, Overlap }
 import ./grid { Grid, Index, Indexes }
 import ./raster { Header }
 import ./sphere { Poles }
 import ./tally { Measure, Tally }
+
+part sweep_terms
 
 // A step has only so much work, so that a signal is noticed soon however large the cells are.
 pub data StepSize { cells: Int = 1 << 12, overlaps: Int = 1 << 18 } where 1 <= cells <= overlaps
@@ -20,21 +22,32 @@ fn Batch.footprint(self, offset: Int) -> Footprint {
   Footprint(@target.bounds(cell % @target.width, cell / @target.width), @poles)
 }
 
+// Up to `limit` of a cell's overlaps in one row, after the first `skip`.
+data Window { row: Index, skip: Int, limit: Int }
+
+fn Batch.overlaps(self, offset: Int, window: Window) -> List<Overlap> {
+  @footprint(offset).overlaps(@source.grid, window.row, window.skip, window.limit)
+}
+
 // `rows` are the source's rows that the cell still needs, and it has had `overlaps_done` of the
 // overlaps in the first.
 data Progress { rows: Indexes, overlaps_done: Int = 0, tally: Tally }
 
 // A cell that isn't finished has its offset in one of the last three lists.
 pub type Sweep {
-  batch: Batch,
+  pub readonly batch: Batch,
   step_size: StepSize,
   cells: List<Progress>,
   this_row: List<Int> = [],
   next_row: List<Int> = [],
   waiting: List<Int>,  // Those that begin soonest are last.
 }
+  claim @cells.size == @batch.size
 
 pub fn Sweep.new(batch: Batch, step_size: StepSize = StepSize {}) -> Sweep {
+  claim identical(result.batch, batch)
+  claim every contents: List<u8> { result.stays_in_range(contents) }
+
   cells = parallel.filled_by(batch.size, offset => Progress {
     rows: batch.footprint(offset).rows_in(batch.source.grid) else Indexes { first: 0, end: 0 },
     tally: Tally(),
@@ -56,11 +69,18 @@ pub fn Sweep.needed_row(self) -> Index? { @cells[try @this_row.last()].rows.firs
 
 // `bytes` are those of the row that's needed.
 pub fn Sweep.step(edit self, bytes: [u8]) {
-  require not @this_row.is_empty()
+  claim identical(@batch, old @batch)
+  claim every contents: List<u8> {
+    if (old self).needed_row() is some(needed) and @batch.source.has_row(contents, needed, bytes) {
+      if (old self).stays_in_range(contents) { @stays_in_range(contents) }
+    }
+  }
 
+  row = @needed_row() else panic("the sweep isn't finished")
   offsets = @this_row.split_off(max(@this_row.size - @step_size.cells, 0))
   limit = @step_size.overlaps / offsets.size
-  advanced = parallel.map(offsets, offset => @cells[offset].advanced(@batch, offset, bytes, limit))
+  advanced =
+    parallel.map(offsets, offset => @cells[offset].advanced(@batch, offset, row, bytes, limit))
   for index, cell in advanced {
     @cells[offsets[index]] = cell
     if cell.overlaps_done > 0 {
@@ -75,6 +95,8 @@ pub fn Sweep.step(edit self, bytes: [u8]) {
 
 // Rows that no cell needs are passed over.
 fn Sweep.begin_row(edit self) {
+  claim identical(@batch, old @batch) and identical(@cells, old @cells)
+
   swap(edit @this_row, edit @next_row)
   while @waiting.last() is some(offset) {
     if @needed_row() is some(row) and row < @cells[offset].rows.first { break }
@@ -83,17 +105,43 @@ fn Sweep.begin_row(edit self) {
   }
 }
 
-// Adds up to `limit` more of the overlaps in the cell's first row.
-fn Progress.advanced(self, batch: Batch, offset: Int, bytes: [u8], limit: Int) -> Progress {
-  overlaps = batch.footprint(offset).overlaps(batch.source.grid, @rows.first, @overlaps_done, limit)
+// Adds up to `limit` more of the overlaps in the first row that the cell needs.
+fn Progress.advanced(
+  self,
+  batch: Batch,
+  offset: Int,
+  row: Index,
+  bytes: [u8],
+  limit: Int,
+) -> Progress {
+  claim every contents: List<u8> {
+    if batch.source.has_row(contents, row, bytes) and batch.allows(contents, offset, @tally) {
+      batch.allows(contents, offset, result.tally)
+    }
+  }
+
+  overlaps = batch.overlaps(offset, Window { row, skip: @overlaps_done, limit })
   var tally = @tally
   for overlap in overlaps {
+    invariant every contents: List<u8> {
+      if batch.source.has_row(contents, row, bytes) and batch.allows(contents, offset, @tally) {
+        batch.allows(contents, offset, tally)
+      }
+    }
+
+    prove every contents: List<u8> {
+      if batch.source.has_row(contents, row, bytes) and overlap.column < batch.source.grid.width {
+        bytes.le32(4 * overlap.column)
+          == contents.le32(52 + 4 * (row * batch.source.grid.width + overlap.column))
+      }
+    }
+
     bits = bytes.le32(overlap.column * raster.cell_size) else panic("a row has every column")
     tally.add(raster.decode_cell(bits, batch.source.marker), overlap.area)
   }
 
   if overlaps.size < limit {
-    Progress { rows: Indexes { ..@rows, first: @rows.first + 1 }, tally }
+    Progress { rows: Indexes { ..@rows, first: row + 1 }, tally }
   } else {
     Progress { rows: @rows, overlaps_done: @overlaps_done + limit, tally }
   }
@@ -102,6 +150,13 @@ fn Progress.advanced(self, batch: Batch, offset: Int, bytes: [u8], limit: Int) -
 // Each is none if it's missing.
 pub fn Sweep.results(self, measure: Measure) -> List<F32?> {
   require @this_row.is_empty()
+
+  claim result.size == @batch.size
+  claim every contents: List<u8> {
+    if @stays_in_range(contents) {
+      every offset, cell in result { @batch.is_in_range(contents, offset, measure, cell) }
+    }
+  }
 
   parallel.filled_by(@cells.size, offset => {
     @cells[offset].tally.result(measure, @batch.footprint(offset).area)
