@@ -52,11 +52,15 @@ pub spec fn Header.cell_in(self, contents: [u8], column: Index, row: Index) -> F
   decode_cell(try contents.le32(52 + 4 * (row * @grid.width + column)), @marker)
 }
 
-// Whether these are the bytes that a file with this header holds for a row.
-pub spec fn Header.has_row(self, contents: [u8], row: Int, bytes: [u8]) -> Bool {
+// The bytes that a file with this header holds for a row.
+pub spec fn Header.row_in(self, contents: [u8], row: Index) -> [u8]? {
   start = 52 + 4 * row * @grid.width
   end = start + 4 * @grid.width
-  0 <= start and end <= contents.size and bytes == contents[start..end]
+  if end <= contents.size { contents[start..end] } else { none }
+}
+
+pub spec fn Header.has_row(self, contents: [u8], row: Index, bytes: [u8]) -> Bool {
+  @row_in(contents, row) is some(held) and bytes == held
 }
 
 pub fn Header.row_size(self) -> Int { @grid.width * cell_size }

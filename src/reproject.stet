@@ -115,20 +115,31 @@ fn average_all(edit source: Source, batch: Batch, measure: Measure) -> List<F32?
   }
 
   var pass = Sweep(batch)
+  spec var steps = 0
   while pass.needed_row() is some(row) {
-    invariant source.has_same_file_as(old source) and identical(pass.batch, batch)
+    invariant source.has_same_file_as(old source) and identical(pass.batch, batch) and steps >= 0
     invariant every contents: List<u8> {
       if (old source).mirrors(contents) and source.has_read(contents) {
-        source.mirrors(contents) and pass.stays_in_range(contents)
+        source.mirrors(contents)
+          and pass.stays_in_range(contents)
+          and identical(batch.swept(contents, steps), some(pass))
       }
     }
 
     source.fetch_row(row)
     pass.step(source.fetched_row(row))
+    spec steps += 1
     interruption.check()
   }
 
-  pass.results(measure)
+  cells = pass.results(measure)
+  prove every contents: List<u8> {
+    if (old source).mirrors(contents) and source.has_read(contents) {
+      batch.gives_after(contents, sweep.Steps { count: steps }, measure, cells)
+    }
+  }
+
+  cells
 }
 
 // Finds `count` of the target's centers in the source, from the cell numbered `start` onward.

@@ -38,6 +38,7 @@ pub type Sweep {
   pub readonly batch: Batch,
   step_size: StepSize,
   cells: List<Progress>,
+  row: Index = 0,
   this_row: List<Int> = [],
   next_row: List<Int> = [],
   waiting: List<Int>,  // Those that begin soonest are last.
@@ -65,7 +66,9 @@ pub fn Sweep.new(batch: Batch, step_size: StepSize = StepSize {}) -> Sweep {
 }
 
 // Returns none once every cell is finished.
-pub fn Sweep.needed_row(self) -> Index? { @cells[try @this_row.last()].rows.first }
+pub fn Sweep.needed_row(self) -> Index? {
+  if @this_row.is_empty() { none } else { @row }
+}
 
 // `bytes` are those of the row that's needed.
 pub fn Sweep.step(edit self, bytes: [u8]) {
@@ -97,9 +100,9 @@ pub fn Sweep.step(edit self, bytes: [u8]) {
 fn Sweep.begin_row(edit self) {
   claim identical(@batch, old @batch) and identical(@cells, old @cells)
 
+  @row = @cells[@next_row.last() else @waiting.last() else return].rows.first
   swap(edit @this_row, edit @next_row)
-  while @waiting.last() is some(offset) {
-    if @needed_row() is some(row) and row < @cells[offset].rows.first { break }
+  while @waiting.last() is some(offset) and @cells[offset].rows.first == @row {
     @this_row.push(offset)
     _ = @waiting.pop()
   }
@@ -149,7 +152,7 @@ fn Progress.advanced(
 
 // Each is none if it's missing.
 pub fn Sweep.results(self, measure: Measure) -> List<F32?> {
-  require @this_row.is_empty()
+  require @needed_row() is none
 
   claim result.size == @batch.size
   claim every contents: List<u8> {

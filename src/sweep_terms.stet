@@ -42,7 +42,74 @@ spec fn Batch.is_in_range(self, contents: [u8], offset: Int, measure: Measure, c
   }
 }
 
+fn begun(batch: Batch) -> Sweep? { Sweep(batch) }
+
+fn stepped(sweep: Sweep, bytes: [u8]) -> Sweep? {
+  var next = copy sweep
+  next.step(bytes)
+  next
+}
+
+// A sweep after so many steps, each on a row that's taken straight from the file. It's none if the
+// sweep was finished sooner. No cache comes into it.
+pub spec fn Batch.swept(self, contents: [u8], steps: Int) -> Sweep? {
+  if steps <= 0 { return begun(self) }
+  before = try @swept(contents, steps - 1)
+  stepped(before, try @source.row_in(contents, try before.needed_row()))
+}
+
+pub spec data Steps { count: Int }
+
 // Whether these are the batch's results for a source file.
 pub spec fn Batch.gives(self, contents: [u8], measure: Measure, cells: [F32?]) -> Bool {
-  every offset, cell in cells { @is_in_range(contents, offset, measure, cell) }
+  (any steps: Steps { @gives_after(contents, steps, measure, cells) })
+    and every offset, cell in cells { @is_in_range(contents, offset, measure, cell) }
+}
+
+pub spec fn Batch.gives_after(
+  self,
+  contents: [u8],
+  steps: Steps,
+  measure: Measure,
+  cells: [F32?],
+) -> Bool {
+  steps.count >= 0
+    and @swept(contents, steps.count) is some(last)
+    and last.needed_row() is none
+    and identical(cells, last.results(measure))
+}
+
+// A file gives just one set of results, so the budget can't change a bit of them.
+pub proof fn results_are_unique(
+  batch: Batch,
+  contents: List<u8>,
+  measure: Measure,
+  some_run: List<F32?>,
+  other_run: List<F32?>,
+) {
+  require batch.gives(contents, measure, some_run), batch.gives(contents, measure, other_run)
+
+  claim identical(some_run, other_run)
+
+  prove every first: Steps {
+    every second: Steps {
+      if batch.gives_after(contents, first, measure, some_run)
+          and batch.gives_after(contents, second, measure, other_run) {
+        first.count == second.count
+      }
+    }
+  } by {
+    ends_once(batch, contents, first.count, second.count)
+    ends_once(batch, contents, second.count, first.count)
+  }
+}
+
+proof fn ends_once(batch: Batch, contents: [u8], steps: Int, more: Int) {
+  claim if 0 <= steps < more
+      and batch.swept(contents, steps) is some(last)
+      and last.needed_row() is none {
+    batch.swept(contents, more) is none
+  }
+
+  if 0 <= steps < more { ends_once(batch, contents, steps, more - 1) }
 }
