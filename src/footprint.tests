@@ -206,3 +206,13 @@ test "a long, thin cell that slants across tall, thin columns loses none of them
   // The cell crosses every column.
   expect footprint.overlaps(source, 0, 0, 1000).count(overlap => overlap.area > 0.0) == 1000
 }
+
+test "source cells that narrow to a hair at their pole still count in full" {
+  source = Grid(4, 4, at(10.0, 90.0 - 0.5e-6), at(1e-6, -1e-6))
+  cell = cell_at(at(0.0, 0.0), at(360.0, 180.0))
+  areas = Footprint(cell, poles_at(at(-162.0, each(90.0, 39.25)))).areas(source)
+  expect areas.size == 16
+  for (column, row), area in areas {
+    expect (area / source.bounds(column, row).area()).is_near(1.0, 1e-6)
+  }
+}

@@ -97,10 +97,10 @@ pub fn Outline.within(self, latitudes: Interval) -> Outline? {
 pub fn Outline.area_in(self, longitudes: Interval, touch: F64) -> F64 {
   // Measuring from a border that's far from a small cell would magnify its rounding.
   column = longitudes.map(it => (@east * (it - @meridian)).to_radians()).within(@extent.longitudes)
-  width = column.size() * @extent.latitudes.nearest_zero().cos()
-  if width <= touch.to_radians() { return 0.0 }
+  if column.size() <= touch.to_radians() { return 0.0 }
 
   var slab = Slab {}
   for arc in @arcs { slab.add(arc, column) }
+  width = column.size() * @extent.latitudes.nearest_zero().cos()
   if slab.area > touch.to_radians() * (width + slab.height) { slab.area } else { 0.0 }
 }
