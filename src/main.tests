@@ -164,6 +164,19 @@ test "a target cell may contain the source's pole, or be the whole sphere" with 
   })
 }
 
+test "beside a pole, the source covers just what the nearest method finds" with scenarios {
+  with_globe(() => {
+    // The source ends 0.5, 1.5 or 2.5 degrees short of the pole, and 1% of its cell is 1 degree.
+    rings = "{unrotated} --size 1x4 --first 0,88.25 --step 360,0.5"
+    for (center, covers) in [(39.5, "1 1 1 1"), (38.5, "1 0 1 0"), (37.5, "0 0 0 0")] {
+      write_file("in", raster_of(Grid(1, 1, at(0.0, center), at(360.0, 100.0)), [1.0]))
+      nearest = cells_from("{rings} --method nearest")
+      expect cells_from("{rings} --method area") == nearest
+      expect cells_from("{rings} --method cover").map(cover => "{cover}").join(" ") == covers
+    }
+  })
+}
+
 test "with no rotation, averaging onto the same grid gives the same file" with scenarios {
   with_globe(() => {
     _ = cells_from("{unrotated} {globe_grid} --method area --min-cover {each(0, 1)}")
