@@ -10,6 +10,9 @@
 - **How thin an overlap is just a touch?** One under 2e-12 degrees, since rounding can leave that
   much between two borders that are meant to be the same. The alternative is to allow for inexact
   steps here too, but then real overlaps would be lost.
+- **Must rules 7 and 8 hold for cells under 1e-6 degrees of arc across?** They may not, since
+  rounding can then misplace an overlap. README.md gives the limits. The alternative is to refuse
+  such grids, which would include the polar rows of any grid that's finer than 0.01 degrees.
 
 ## Rules that must always hold
 1. Rotating a cell center and rotating it back returns it to within 1e-9 degrees of arc.

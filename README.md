@@ -1,8 +1,9 @@
 # Oblique Grid Reprojector
 
 `oblique` converts a raster from rotated-pole coordinates to ordinary longitude and latitude, or
-back. It rotates each target cell's center into the source, and samples the source there. Source
-rows are read in blocks on demand, so neither raster has to fit in memory.
+back. It rotates each target cell into the source, and either samples the source at its center or
+averages over its area. Source rows are read in blocks on demand, so neither raster has to fit in
+memory.
 
 ## Running it
 Build it with `stet release -o out/oblique`. This example writes a small field on the rotated pole
@@ -30,15 +31,32 @@ of the nearest valid one. The third is outside the source.
 | `--size WIDTHxHEIGHT` | The target's columns and rows. |
 | `--first LON,LAT` | The center of the target's first cell, in degrees. |
 | `--step LON,LAT` | From one center to the next. For rows from north to south, make LAT negative. |
-| `--method bilinear` (default), `--method nearest` | How to sample the source. |
-| `--fallback nearest` (default), `--fallback missing` | If a needed cell is missing, copy the nearest valid cell that's less than one cell away, or always mark the result missing. |
+| `--method bilinear` (default), `--method nearest` | Sample the source at each target cell's center. |
+| `--method area` | The mean of the valid source cells that a target cell overlaps, weighted by each overlap's area on the sphere. |
+| `--method cover` | The share of a target cell's area that lies on valid source cells, from 0 to 1. It's never missing. |
+| `--min-cover SHARE` | For `area`: the cover that a mean needs, from 0 to 1, and 1 by default. It may be short by 0.001. With less, or with no valid overlap, the result is missing. |
+| `--fallback nearest` (default), `--fallback missing` | For `bilinear` and `nearest`: if a needed cell is missing, copy the nearest valid cell that's less than one cell away, or always mark the result missing. |
 | `--cache BYTES` | The most bytes of source blocks to keep, 64M by default. It has to hold two rows. |
 | `--stats` | Print the counts of cells, missing cells and block reads on standard error. |
 
 It exits with 1 if a file can't be read or written, and with 2 for a mistake in the command line.
 A run uses about 100 MB besides the cache and one row of the source. A global field of 100 million
-cells takes about half a minute on four cores. Billions of cells can take hours, since rows that
+cells takes about half a minute to sample on four cores. Billions of cells can take hours, since rows that
 don't fit in the cache are read many times.
+
+## Averaging
+Use `--method area` to take a fine field to a coarse grid. For a total along a coast, run it with
+`--min-cover 0`, run `--method cover` too, and add up value × cover × area over the valid results.
+
+Under a tilted pole, taking 3600x1800 cells to 360x180 takes about a second on four cores, and to
+another 3600x1800 about 20 seconds. With no tilt, it's over ten times quicker.
+
+Overlaps are worked out by exact formulas, under any pole. So the only errors are rounding, and that
+an overlap under 2e-12 degrees thick is taken for a touch. **They stay under 0.01% of a target cell
+as long as the cells of both grids are at least 1e-6 degrees of arc across,** or about 11 cm. Cells
+narrow toward their own grid's pole, so in a row that ends there, that takes steps of about 0.01
+degrees. Below the limit, errors grow as cells shrink. A target cell under 1e-9 degrees across is
+widened to that, and a source cell under 2e-12 may be left out.
 
 ## The file layout
 Everything is little-endian. The file doesn't say which coordinates it's in.
@@ -54,8 +72,8 @@ Everything is little-endian. The file doesn't say which coordinates it's in.
 
 ## What's proved, and what's tested
 Proved:
-- The run uses the budget, method, fallback, direction, pole and target grid that were read from the
-  command line.
+- The run uses the budget, method, fallback, minimum cover, direction, pole and target grid that
+  were read from the command line.
 - Each row is in the range of the block that the block index names, and of no other block.
 - A wrapped column is from zero to the width minus one, and a whole number of turns from where it
   was.
@@ -68,12 +86,19 @@ Proved:
   give.
 - No target cell's center is past a pole.
 - A cell is read as missing exactly when it's the marker, a NaN or an infinity.
-- If one of the four cells around a point is missing, nothing is blended. What's written is an exact
-  copy of the nearest valid one of them, or the marker, just as `--fallback` says.
+- If one of the four cells around a sampled point is missing, nothing is blended. What's written is
+  an exact copy of the nearest valid one of them, or the marker, just as `--fallback` says.
+- A missing cell never enters a mean, and a mean is within the range of the file's valid cells that
+  it's found to overlap. So a constant field stays constant, and rain is never negative. Finding the
+  overlaps is only tested.
+- A cover is from 0 to 1, and is never missing. Given the overlaps and the cell's area, a mean is
+  missing if it has no valid overlap or its cover is over 0.00100001 short. With a valid overlap and
+  a cover that's at most 0.001 short, it isn't.
 - The marker is written exactly when a result is missing, and any other result reads back as valid.
-- A run that succeeds gives the target's header and then every cell in order, each sampled from what
-  the source file holds at its position. So the budget never changes the results. This supposes that
-  the source doesn't change meanwhile, and it ends where the bytes are passed on to be saved.
+- A run that succeeds gives the target's header and then every cell in order. Each is sampled from
+  what the source file holds at its position, or averaged just as it would be from the file with no
+  cache. So the budget never changes a bit of the results. This supposes that the source doesn't
+  change meanwhile, and it ends where the bytes are passed on to be saved.
 - The blocks in the cache never add up to more than the budget. A block that's being read is extra.
 - Only TARGET is saved, and only after the system has said that it isn't the same file as SOURCE.
 - A run checks whether it's been told to stop before it reads each block.
@@ -81,6 +106,7 @@ Proved:
 
 Checked on every run:
 - The rotation matrix is orthonormal, which that last proof relies on.
+- No mean or cover is a NaN, which the proofs of their ranges rely on.
 - The source's size and modification time are the same at the end as at the start.
 
 Only tested:
@@ -88,6 +114,10 @@ Only tested:
   arc**. The sines and arctangents in it aren't proved.
 - Working out a target cell's center, rotating it the right way, and the bilinear formula. Whole
   runs are compared with a slow, independent model, in both directions and under many budgets.
+- Which cells overlap, by how much, and the weighted sum. Means and covers are compared with a
+  model's numerical integration, and cells down to 1e-6 degrees are checked around both poles.
+- That averaging keeps the total, that cells which touch don't overlap, and that each place belongs
+  to the cell that `--method nearest` needs.
 - The 1% of a cell that's allowed at a pole.
 - Reading the options from their text, their defaults, and the counts that `--stats` prints.
 - That a valid run succeeds. The proofs say nothing of what a run that panics would have given.
