@@ -41,8 +41,8 @@ of the nearest valid one. The third is outside the source.
 
 It exits with 1 if a file can't be read or written, and with 2 for a mistake in the command line.
 A run uses about 100 MB besides the cache and one row of the source. A global field of 100 million
-cells takes about half a minute to sample on four cores. Billions of cells can take hours, since rows that
-don't fit in the cache are read many times.
+cells takes about half a minute to sample on four cores. Billions of cells can take hours, since
+rows that don't fit in the cache are read many times.
 
 ## Averaging
 Use `--method area` to take a fine field to a coarse grid. For a total along a coast, run it with
