@@ -1,18 +1,13 @@
 # Notes
 
 ## Open questions about the spec
-- **Where is the area of a target's row that passes a pole?** Around the latitude that its step
-  gives, and not around the pole at which it's sampled. So it doesn't overlap the next row.
-- **Does the ring beside a pole that a source just misses count as covered?** Yes. If a source's
-  edge is from 1% to 2% of a cell short of a pole, `--method nearest` gives the edge row in a thin
-  ring that's apart from it, and the ticket says to follow that method. The alternative is to drop
-  the ring from every method, which would change old results.
-- **How thin an overlap is just a touch?** One under 2e-12 degrees, since rounding can leave that
-  much between two borders that are meant to be the same. The alternative is to allow for inexact
-  steps here too, but then real overlaps would be lost.
-- **Must rules 7 and 8 hold for cells under 1e-6 degrees of arc across?** They may not, since
-  rounding can then misplace an overlap. README.md gives the limits. The alternative is to refuse
-  such grids, which would include the polar rows of any grid that's finer than 0.01 degrees.
+- **What if `--cover` names SOURCE or TARGET?** The run exits with 2 and writes nothing, though the
+  ticket says to replace whatever is there. SOURCE would break rule 6, and TARGET rule 9 or 10. That
+  goes for a link, and for one pipe that's named twice. Both outputs may be /dev/null.
+- **Must TARGET and the cover's file be replaced in one step?** They aren't. Each is replaced whole,
+  once every cell is worked out, and the cover's goes first. So a failure, a signal or a kill while
+  TARGET is being put in place leaves the new cover beside the old TARGET, and the run doesn't exit
+  with 0. The alternative is a journal, which needs access to the folders of both.
 
 ## Rules that must always hold
 1. Rotating a cell center and rotating it back returns it to within 1e-9 degrees of arc.
@@ -28,6 +23,8 @@
    of value × area, to within 0.01% of that total taken without signs.
 8. A missing value never enters a mean, and a mean is never outside the range of the valid cells
    that it overlaps. So a constant field stays exactly constant, and rain is never negative.
+9. Asking for the cover with `--cover` doesn't change a bit of TARGET.
+10. The file that `--cover` writes has the very bytes that `--method cover` gives, under any budget.
 
 ## Other rules
 - A source is global if the gap from its last column around to its first is at most 1.01 steps. Only
@@ -51,11 +48,19 @@
 - For `area` and `cover`, a target cell is everything within half a step of its center, cut off at
   the poles. Each place in the source counts once, for the cell that `--method nearest` needs there.
   So a seam is shared equally, and a repeated column only counts up to 360 degrees from the first.
+- A target's row that passes a pole has its area around the latitude that its step gives, so it
+  doesn't overlap the next row.
+- If a source's edge is from 1% to 2% of a cell short of a pole, every method finds the edge row in
+  a thin ring that's apart from it.
 - Cells that merely touch don't overlap, and a target cell inside one source cell is a copy of it.
+  An overlap under 2e-12 degrees thick is a touch.
+- Cells under 1e-6 degrees of arc across are accepted, but rules 7 and 8 may not hold for them.
 - A mean needs a valid overlap, and a cover that's at most 0.001 short of `--min-cover`. A cover
   itself is never missing.
-- `--min-cover` is refused with any method but `area`, and `--fallback` with `area` or `cover`, even
-  if it names the default.
+- `--min-cover` and `--cover` are refused with any method but `area`, and `--fallback` with `area`
+  or `cover`, even if it names the default.
+- `--cover` reads no more blocks and adds little time. `--min-cover` doesn't affect its file, and
+  `--stats` counts only TARGET's cells.
 - The target has the source's marker. A blend, a mean or a cover that happens to equal it is moved
   up to the next float.
 - Values are treated as scalars. The components of a wind aren't turned to the new axes.
@@ -64,6 +69,8 @@
 - The source must be a regular file. If its size or modification time changes during a run, the run
   fails. A rewrite that keeps both isn't noticed, and gives a mix of the two fields.
 - SIGINT, SIGTERM, SIGHUP and SIGXCPU stop a run and remove its unfinished output. Any other signal
-  that ends it, or a disk that stalls the cleanup for five seconds, leaves a hidden file beside the
-  target, which the next run to that target removes.
-- The target may be a pipe, such as /dev/stdout. A pipe keeps whatever was written before a failure.
+  that ends it, or a disk or an unread pipe that stalls the cleanup for five seconds, leaves a
+  hidden file beside each output file, which the next run to that file removes.
+- Either output may be a pipe, such as /dev/stdout. A pipe keeps whatever was written before a
+  failure. If it can't be written to the end, the other output's file isn't replaced.
+- The two outputs are written side by side, so if both are pipes, each needs its own reader.
