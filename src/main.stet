@@ -23,7 +23,7 @@ claim before Source.new(_, budget) {
 }
 
 // The job that runs is the one on the command line.
-claim before Job.run(job, _, _, _) {
+claim before Job.run(job, _, _, _, _) {
   any cli.read<Options>(_, _, _, _, _) returned chosen { chosen.asks_for(job) }
 }
 
@@ -52,7 +52,7 @@ fn convert(source_path: Path, target_path: Path, job: Job, budget: Size) -> Stat
   claim if succeeds { Job.run returned _ }
 
   // The job's claims are about a source that mirrors its file, and this one does.
-  claim before Job.run(_, source, _, _) {
+  claim before Job.run(_, source, _, _, _) {
     every contents: List<u8> {
       if source.has_read(contents) { source.mirrors(contents) }
     }
@@ -70,7 +70,7 @@ fn convert(source_path: Path, target_path: Path, job: Job, budget: Size) -> Stat
   io.save_or_print(target_path, add => {
     stats = file.fail_if_changed(() => {
       var source = Source(file, budget)
-      Stats { missing_cells: job.run(edit source, add), blocks_read: source.blocks_read }
+      Stats { missing_cells: job.run(edit source, add, _ => {}), blocks_read: source.blocks_read }
     })
   })
 

@@ -11,8 +11,10 @@ import ./sphere { Rotation }
 import ./sweep { Batch, Sweep }
 import ./tally { Measure }
 
-// `to_source` takes the target's coordinates to the source's.
-pub data Job { target: Grid, to_source: Rotation, method: Method }
+// `to_source` takes the target's coordinates to the source's. With `also_cover`, the job gives a
+// second raster, which holds the covers.
+pub data Job { target: Grid, to_source: Rotation, method: Method, also_cover: Bool = false }
+  where not also_cover or method is :over_area(_)
 
 pub type Method = at_center(Sampler) | over_area(Measure)
 
@@ -23,52 +25,45 @@ pub data Sampler { method: sampling.Method, fallback: Fallback }
 // cells is visited in the order of the source's rows, which reads a block at most once per batch.
 const cells_per_batch = 1 << 20
 
-// Passes the target raster to `add`, piece by piece, and returns how many cells are missing.
+// Passes the target raster to `add`, piece by piece, and returns how many of its cells are missing.
+// Any raster of covers goes to `add_cover`.
 pub fn Job.run(
   self,
   edit source: Source,
   add: fn([u8]) fails io.Error,
+  add_cover: fn([u8]) fails io.Error,
   batch_size: Int = cells_per_batch,
 ) -> Int {
   require 1 <= batch_size <= cells_per_batch
 
-  // The header is written first, and then each batch in turn, with what the file gives for its
-  // cells.
-  spec header = old source.header
-  spec cell_count = @target.width * @target.height
-  claim if succeeds { write.calls.size == 1 + cell_count.ceil_div(batch_size) }
+  // The target is the same with or without the covers, and those are what their own method gives.
+  spec pieces = 1 + (@target.width * @target.height).ceil_div(batch_size)
+  claim if succeeds { write.calls.size == pieces }
   claim before write(bytes, _) {
-    if write.calls.size == 0 {
-      bytes.size == 52 and Header { grid: @target, marker: header.marker }.begins(bytes)
-    } else {
-      first = (write.calls.size - 1) * batch_size
-      bytes.size == 4 * min(batch_size, cell_count - first) and every contents: List<u8> {
-        if (old source).mirrors(contents) and (old source).has_read(contents) {
-          match @method {
-            :at_center(sampler) => every offset in 0..bytes.size / 4 {
-              position = @position_of(header.grid, first + offset)
-              bytes.le32(4 * offset) == sampler.bits_at(contents, header, position)
-            }
-            :over_area(measure) => any cells: List<F32?> {
-              @batch(header, first, bytes.size / 4).gives(contents, measure, cells)
-                and are_written(cells, header.marker, bytes)
-            }
-          }
-        }
-      }
-    }
+    @is_piece(@method, old source, batch_size, write.calls.size, bytes)
+  }
+
+  claim if succeeds {
+    write_cover.calls.size == if @also_cover { pieces } else { 0 }
+  }
+
+  claim before write_cover(bytes, _) {
+    @is_piece(:over_area(:cover), old source, batch_size, write_cover.calls.size, bytes)
   }
 
   // Only `load` reads the source, so a run checks for a signal between any two reads.
-  claim never uses files except [Source.load, add]
+  claim never uses files except [Source.load, add, add_cover]
 
   marker = source.header.marker
-  write(Header { grid: @target, marker }.encode(), add)
+  header = Header { grid: @target, marker }.encode()
+  write(header, add)
+  if @also_cover { write_cover(header, add_cover) }
 
   total = @target.width * @target.height
   var missing = 0
   for batch in 0..total.ceil_div(batch_size) {
     invariant write.calls.size == 1 + batch and source.has_same_file_as(old source)
+    invariant write_cover.calls.size == if @also_cover { 1 + batch } else { 0 }
     invariant every contents: List<u8> {
       if (old source).mirrors(contents) and (old source).has_read(contents) {
         source.mirrors(contents)
@@ -85,7 +80,14 @@ pub fn Job.run(
         // cached.
         sampler.sample_all(edit source, positions, backward: batch % 2 == 1)
       }
-      :over_area(measure) => average_all(edit source, @batch(source.header, start, size), measure)
+      :over_area(measure) => {
+        pass = sweep_all(edit source, @batch(source.header, start, size))
+        if @also_cover {
+          write_cover(raster.encode_cells(pass.results(:cover), marker), add_cover)
+        }
+
+        pass.results(measure)
+      }
     }
 
     missing += cells.count(cell => cell is none)
@@ -96,21 +98,27 @@ pub fn Job.run(
   missing
 }
 
-// A claim can't name a callback's calls, so all output goes through here.
+// A claim can't name a callback's calls, so all output goes through these two.
 fn write(bytes: [u8], add: fn([u8]) fails io.Error) { add(bytes) }
+fn write_cover(bytes: [u8], add: fn([u8]) fails io.Error) { add(bytes) }
 
 fn Job.batch(self, source: Header, start: Int, size: Size) -> Batch {
   Batch { target: @target, start, size, source, poles: @to_source.poles }
 }
 
-fn average_all(edit source: Source, batch: Batch, measure: Measure) -> List<F32?> {
+// Returns the finished sweep, which has both the means and the covers.
+fn sweep_all(edit source: Source, batch: Batch) -> Sweep {
   proved require identical(batch.source, source.header)
 
   claim source.has_same_file_as(old source)
-  claim if succeeds { result.size == batch.size }
+  claim if succeeds {
+    identical(result.batch, batch) and result.needed_row() is none
+  }
+
   claim every contents: List<u8> {
     if succeeds and (old source).mirrors(contents) and source.has_read(contents) {
-      source.mirrors(contents) and batch.gives(contents, measure, result)
+      source.mirrors(contents)
+        and every measure: Measure { batch.gives(contents, measure, result.results(measure)) }
     }
   }
 
@@ -132,14 +140,15 @@ fn average_all(edit source: Source, batch: Batch, measure: Measure) -> List<F32?
     interruption.check()
   }
 
-  cells = pass.results(measure)
   prove every contents: List<u8> {
     if (old source).mirrors(contents) and source.has_read(contents) {
-      batch.gives_after(contents, sweep.Steps { count: steps }, measure, cells)
+      every measure: Measure {
+        batch.gives_after(contents, sweep.Steps { count: steps }, measure, pass.results(measure))
+      }
     }
   }
 
-  cells
+  pass
 }
 
 // Finds `count` of the target's centers in the source, from the cell numbered `start` onward.
@@ -209,6 +218,39 @@ fn visiting_order(positions: [Position?], backward: Bool) -> List<Visit> {
 
 spec fn has_visit(visits: [Visit], cell: Int) -> Bool {
   any visit in visits { visit.cell == cell }
+}
+
+// Whether these bytes are the piece numbered `index` of the raster that a method gives. The header
+// is first, and then each batch in turn, with what the file gives for its cells.
+spec fn Job.is_piece(
+  self,
+  method: Method,
+  source: Source,
+  batch_size: Int,
+  index: Int,
+  bytes: [u8],
+) -> Bool {
+  header = source.header
+  if index == 0 {
+    bytes.size == 52 and Header { grid: @target, marker: header.marker }.begins(bytes)
+  } else {
+    first = (index - 1) * batch_size
+    size = min(batch_size, @target.width * @target.height - first)
+    bytes.size == 4 * size and every contents: List<u8> {
+      if source.mirrors(contents) and source.has_read(contents) {
+        match method {
+          :at_center(sampler) => every offset in 0..bytes.size / 4 {
+            position = @position_of(header.grid, first + offset)
+            bytes.le32(4 * offset) == sampler.bits_at(contents, header, position)
+          }
+          :over_area(measure) => any cells: List<F32?> {
+            @batch(header, first, bytes.size / 4).gives(contents, measure, cells)
+              and are_written(cells, header.marker, bytes)
+          }
+        }
+      }
+    }
+  }
 }
 
 spec fn are_written(cells: [F32?], marker: F32, bytes: [u8]) -> Bool {

@@ -10,14 +10,20 @@ type BatchSize = Int where 1 <= it <= 200
 
 fn at(longitude: F64, latitude: F64) -> Point { Point { longitude, latitude } }
 
-data Outcome { file: List<u8>, missing: Int, blocks_read: Int }
+data Outcome { file: List<u8>, covers: List<u8>, missing: Int, blocks_read: Int }
 
 fn run(case: Case, budget: Budget, batch_size: BatchSize) -> Outcome {
   sampler = Sampler { method: case.method, fallback: case.fallback }
   run_by(:at_center(sampler), case, budget, batch_size)
 }
 
-fn run_by(method: Method, case: Case, budget: Budget, batch_size: BatchSize) -> Outcome {
+fn run_by(
+  method: Method,
+  case: Case,
+  budget: Budget,
+  batch_size: BatchSize,
+  also_cover: Bool = false,
+) -> Outcome {
   Fs.files["source"] = case.source_file()
   file = io.open("source")
   rotation = Rotation.to_geographic(at(F64(case.pole_longitude), F64(case.pole_latitude)))
@@ -25,11 +31,13 @@ fn run_by(method: Method, case: Case, budget: Budget, batch_size: BatchSize) -> 
     target: Grid(15, 9, at(target_first.0, target_first.1), at(target_step.0, target_step.1)),
     to_source: if case.to == :geographic { rotation.inverse() } else { rotation },
     method,
+    also_cover,
   }
 
-  var input = Source(file, budget), output = List<u8>()
-  missing = job.run(edit input, piece => output.extend(piece), batch_size)
-  Outcome { file: output, missing, blocks_read: input.blocks_read }
+  var input = Source(file, budget), output = List<u8>(), covers = List<u8>()
+  missing =
+    job.run(edit input, piece => output.extend(piece), piece => covers.extend(piece), batch_size)
+  Outcome { file: output, covers, missing, blocks_read: input.blocks_read }
 }
 
 test "every cell matches the model" (case: Case, budget: Budget, batch_size: BatchSize) {
@@ -46,6 +54,19 @@ test "nor do they change a mean or a cover" (case: Case, budget: Budget, size: B
     method: Method = :over_area(measure)
     expect run_by(method, case, budget, size).file == run_by(method, case, 400, 200).file
   }
+}
+
+test "the covers come with the means, and change nothing else" (
+  case: Case,
+  budget: Budget,
+  size: BatchSize,
+  min_cover: u8,
+) {
+  mean: Method = :over_area(:mean(F64(min_cover) / 255.0))
+  alone = run_by(mean, case, budget, size)
+  covers = run_by(:over_area(:cover), case, 400, 200).file
+  expect alone.covers.is_empty()
+  expect run_by(mean, case, budget, size, also_cover: true) == Outcome { ..alone, covers }
 }
 
 test "a batch doesn't read a block over and over, even with room for only two rows" (case: Case) {
