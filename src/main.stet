@@ -7,13 +7,18 @@ import sockets
 import ./blocks
 import ./interruption
 import ./options { Options }
+import ./outputs
 import ./raster
 import ./reproject { Job }
 import ./source { Source }
 
 const name = "oblique"
 
-type TargetIsSource {}
+table Clash        | message: LogLine {
+  target_is_source | "TARGET is the same file as SOURCE"
+  cover_is_source  | "--cover is the same file as SOURCE"
+}
+
 type SourceIsNotAFile {}
 
 // A run has one cache, and its budget is the one on the command line.
@@ -27,24 +32,33 @@ claim before Job.run(job, _, _, _, _) {
   any cli.read<Options>(_, _, _, _, _) returned chosen { chosen.asks_for(job) }
 }
 
-// No file is touched outside convert, which is given SOURCE and TARGET in that order.
+// No file is touched outside convert, which is given SOURCE, TARGET and --cover in that order.
 claim never uses files except [convert]
 
-claim before convert(source_path, target_path, _, _) {
+claim before convert(source_path, target_path, cover_path, _, _) {
   any cli.read<Options>(_, _, _, _, _) returned chosen {
-    identical(source_path, chosen.source.path()) and identical(target_path, chosen.target.path())
+    identical(source_path, chosen.source.path())
+      and identical(target_path, chosen.target.path())
+      and identical(cover_path, chosen.cover?.path())
   }
 }
 
 data Stats { missing_cells: Int, blocks_read: Int }
 
-fn convert(source_path: Path, target_path: Path, job: Job, budget: Size) -> Stats {
-  // The only file that's written is the target, and only once it's known not to be the source.
+fn convert(
+  source_path: Path,
+  target_path: Path,
+  cover_path: Path?,
+  job: Job,
+  budget: Size,
+) -> Stats {
+  // Only the target and the cover are written, and only once they're known not to be the source.
   claim never uses files except [files.read, io.save_or_print]
   claim before io.save_or_print(out, _) {
-    identical(out, some(target_path)) and any io.is_same_file(first, second) returned same {
-      identical(first, source_path) and identical(second, target_path) and not same
-    }
+    (identical(out, some(target_path)) or identical(out, cover_path))
+      and any io.is_same_file(first, second) returned same {
+        identical(first, source_path) and identical(some(second), out) and not same
+      }
   }
 
   // The file that's read is the source, and a run only succeeds once its job is done.
@@ -58,7 +72,10 @@ fn convert(source_path: Path, target_path: Path, job: Job, budget: Size) -> Stat
     }
   }
 
-  if io.is_same_file(source_path, target_path) { fail TargetIsSource {} }
+  if io.is_same_file(source_path, target_path) { fail Clash.target_is_source }
+  if cover_path is some(cover) {
+    if io.is_same_file(source_path, cover) { fail Clash.cover_is_source }
+  }
 
   file = io.open(source_path)
   if file.stat().kind != :file { fail SourceIsNotAFile {} }
@@ -66,11 +83,11 @@ fn convert(source_path: Path, target_path: Path, job: Job, budget: Size) -> Stat
   var stats = Stats { missing_cells: 0, blocks_read: 0 }
 
   // Blocks are read all through the run, so a source that changed would give a mix of two fields.
-  // That check is inside the save, so that such a mix never replaces the target.
-  io.save_or_print(target_path, add => {
+  // That check is inside the save, so that such a mix never replaces an output.
+  outputs.save(target_path, cover_path, (add, add_cover) => {
     stats = file.fail_if_changed(() => {
       var source = Source(file, budget)
-      Stats { missing_cells: job.run(edit source, add, _ => {}), blocks_read: source.blocks_read }
+      Stats { missing_cells: job.run(edit source, add, add_cover), blocks_read: source.blocks_read }
     })
   })
 
@@ -82,9 +99,10 @@ fn refuse(message: LogLine) -> u8 { cli.report(cli.invalid(name, message)) }
 fn run() -> u8 {
   chosen = cli.read<Options>(name) catch e { return cli.report(e) }
   job = chosen.job() catch problem { return refuse("in the target grid, {problem.message}") }
-  stats = convert(chosen.source.path(), chosen.target.path(), job, chosen.cache.bytes) catch e {
+  (source, target, cover) = (chosen.source.path(), chosen.target.path(), chosen.cover?.path())
+  stats = convert(source, target, cover, job, chosen.cache.bytes) catch e {
     return match e {
-      TargetIsSource(_) => refuse("TARGET is the same file as SOURCE")
+      Clash(clash) => refuse(clash.message)
       SourceIsNotAFile(_) =>
         io.report(1, "oblique: {chosen.source}: it must be a regular file, to be read out of order")
       blocks.BudgetTooSmall(small) =>

@@ -39,7 +39,11 @@ fn with_globe(scene: fn()) {
 // Reprojects the globe, and returns the cells that were written.
 fn cells_from(arguments: Str) -> List<F32> {
   expect run_command("in out {arguments}") == CommandResult {}
-  bytes = read_file_bytes("out") else panic("the run succeeded")
+  cells_in("out")
+}
+
+fn cells_in(file: Str) -> List<F32> {
+  bytes = read_file_bytes(file) else panic("the run succeeded")
   bytes[52..].chunks(4).map(cell => F32.from_bits(cell.le32(0) else panic("a cell is cut off")))
 }
 
@@ -195,6 +199,59 @@ test "a mean or a cover that equals the marker is moved up" with scenarios {
   })
 }
 
+fn coast(missing: F32) -> List<u8> {
+  var bytes = Header { grid: Grid(5, 1, at(0.0, 0.0), at(4.0, 4.0)), marker: missing }.encode()
+  for cell in [8.0, 13.0, missing, 8.0, 15.0] { bytes.put_le32(cell.bits()) }
+  bytes
+}
+
+const coast_means = "--pole 180,90 --size 4x1 --first 5,0 --step 8,4 --method area"
+
+test "--cover replaces its file with every cell's cover, whatever --min-cover is" with scenarios {
+  with_globe(() => {
+    write_file("in", coast(512.0))
+    write_file("cover", "from an earlier run\n")
+    expect cells_from("--to geographic {coast_means} --min-cover 0.5 --cover cover")
+      == [12.0, 11.0, 512.0, 512.0]
+    expect cells_in("cover") == [0.625, 0.875, 0.125, 0.0]
+  })
+}
+
+test "with --cover, --stats counts only the target's missing cells" with scenarios {
+  with_globe(() => {
+    write_file("in", coast(0.0))
+    expect run_command("in out --to rotated {coast_means} --cover cover --stats")
+      == CommandResult { stderr: "cells: 4, missing: 4, blocks read: 1\n" }
+    expect cells_in("cover") == [0.625, 0.875, 0.125, F32.from_bits(1)]
+  })
+}
+
+test "--cover works under a tilted pole, with two rows of cache" with scenarios {
+  with_globe(() => {
+    write_file("in", raster_of(Grid(3, 1, at(0.0, 0.0), at(2.0, 15.0)), [10.0, marker, 14.0]))
+    target = "--to geographic --pole -162,39.25 --size 1x1 --first 20,40 --step 120,60"
+    expect cells_from("{target} --method area --min-cover 0 --cover cover --cache 24") == [12.0]
+    expect cells_in("cover") == [F32.from_bits(0x3c3a1c74)]
+  })
+}
+
+test "one run with --cover gives the files of two without it" (case: Case, extra_budget: u8)
+    with scenarios {
+  rotation = "--to {case.to.name} --pole {case.pole_longitude},{case.pole_latitude}"
+  place = "{rotation} --size 5x3 --first -170,-60 --step 70,55"
+  means = "{place} --method area --min-cover 0.6 --cache {64 + Int(extra_budget)} --stats"
+  scenarios.run(main, autostart: false, () => {
+    write_file("in", case.source_file())
+    expect run_command("in covers_alone {place} --method cover") == CommandResult {}
+    alone = run_command("in means_alone {means}")
+    expect alone.exit_code == 0
+
+    expect run_command("in means {means} --cover covers") == alone
+    expect read_file_bytes("means") == read_file_bytes("means_alone")
+    expect read_file_bytes("covers") == read_file_bytes("covers_alone")
+  })
+}
+
 test "any command line gives the model's file" (case: Case, extra_budget: u8) with scenarios {
   arguments = [
     "in out --to {case.to.name} --pole {case.pole_longitude},{case.pole_latitude} --size 15x9",
@@ -320,6 +377,7 @@ test "a mistake in the command line exits with 2" with scenarios {
     expect_refusal("{with_pole} --size 1x1 --step 0,1", 2, "the longitude step must be above 0")
     expect_refusal("{with_pole} --size 1x92 --step 1,1", 2, "every row's latitude")
     expect_refusal("in ./in {unrotated} {globe_grid}", 2, "TARGET is the same file as SOURCE")
+    expect_refusal("in out --to rotated {coast_means} --cover ./in", 2, "--cover is the same file")
   })
 }
 
@@ -332,6 +390,8 @@ test "a wrong share, or an option that the method doesn't have, exits with 2" wi
 
     for method in ["", "--method bilinear", "--method nearest", "--method cover"] {
       expect_refusal("{command} {method} --min-cover 1", 2, "--min-cover is only for")
+      expect_refusal("{command} {method} --cover cover", 2, "--cover is only for --method area")
+      expect read_file_bytes("cover") is none
     }
 
     for method in ["area", "cover"] {
@@ -346,17 +406,30 @@ test "a wrong share, or an option that the method doesn't have, exits with 2" wi
   })
 }
 
+// Makes the links "soft" and "hard".
+fn link_to(file: Path) {
+  main_host().edit_disk(disk => {
+    with Fs, Disk, FileInfo, FileControl = edit disk {
+      file_details.make_symlink(file, "soft")
+      file_details.make_hard_link(file, "hard")
+    }
+  })
+}
+
 test "a target that's a link to the source is refused" with scenarios {
   with_globe(() => {
-    main_host().edit_disk(disk => {
-      with Fs, Disk, FileInfo, FileControl = edit disk {
-        file_details.make_symlink("in", "soft")
-        file_details.make_hard_link("in", "hard")
-      }
-    })
-
+    link_to("in")
     files = each("in soft", "soft in", "in hard", "soft hard")
     expect_refusal("{files} {unrotated} {globe_grid}", 2, "TARGET is the same file as SOURCE")
+  })
+}
+
+test "a cover that's a link to the source is refused" with scenarios {
+  with_globe(() => {
+    link_to("in")
+    (source, cover) = each(("in", "soft"), ("soft", "in"), ("in", "hard"), ("soft", "hard"))
+    command = "{source} out --to rotated {coast_means} --cover {cover}"
+    expect_refusal(command, 2, "--cover is the same file as SOURCE")
   })
 }
 

@@ -19,10 +19,12 @@ pub data Options {
   method: Method = :bilinear,  // how to sample the source
   fallback: Fallback?,  // what to give if a needed cell is missing, which is nearest by default
   min_cover: Share?,  // how much of a cell a mean needs on valid data, which is 1 by default
+  cover: cli.File?,  // another raster to write, with each cell's cover
   cache: Budget = Budget { bytes: 64 << 20 },  // the most bytes of source rows to keep
   stats: Bool,  // report how many cells are missing and blocks were read
 }
   where min_cover is none or method == :area, "--min-cover is only for --method area",
+    cover is none or method == :area, "--cover is only for --method area",
     fallback is none or method is :bilinear | :nearest,
     "--fallback is only for --method bilinear or nearest"
 
@@ -37,11 +39,13 @@ pub Options is cli.Cli {
   method as "--method",
   fallback as "--fallback",
   min_cover as "--min-cover SHARE",
+  cover as "--cover FILE",
   cache as "--cache BYTES"
 }
 
 pub spec fn Options.asks_for(self, job: Job) -> Bool {
   @asks_for_method(job.method)
+    and job.also_cover == (@cover is not none)
     and job.target.width == @size.width
     and job.target.height == @size.height
     and identical(job.target.first, @first.point)
@@ -80,6 +84,7 @@ pub fn Options.job(self) -> Job {
       :area => :over_area(:mean(@min_cover else 1.0))
       :cover => :over_area(:cover)
     },
+    also_cover: @cover is not none,
   }
 }
 
