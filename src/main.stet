@@ -17,6 +17,7 @@ const name = "oblique"
 table Clash        | message: LogLine {
   target_is_source | "TARGET is the same file as SOURCE"
   cover_is_source  | "--cover is the same file as SOURCE"
+  cover_is_target  | "--cover is the same file as TARGET"
 }
 
 type SourceIsNotAFile {}
@@ -75,6 +76,7 @@ fn convert(
   if io.is_same_file(source_path, target_path) { fail Clash.target_is_source }
   if cover_path is some(cover) {
     if io.is_same_file(source_path, cover) { fail Clash.cover_is_source }
+    if outputs.collide(target_path, cover) { fail Clash.cover_is_target }
   }
 
   file = io.open(source_path)

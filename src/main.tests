@@ -433,6 +433,29 @@ test "a cover that's a link to the source is refused" with scenarios {
   })
 }
 
+test "a cover that's the target is refused" with scenarios {
+  with_globe(() => {
+    write_file("out", "earlier")
+    link_to("out")
+    (target, cover) = each(("out", "out"), ("out", "soft"), ("soft", "out"), ("out", "hard"))
+    command = "in {target} --to rotated {coast_means} --cover {cover}"
+    expect_refusal(command, 2, "--cover is the same file as TARGET")
+  })
+}
+
+test "so is one that would become the target, which doesn't exist yet" with scenarios {
+  with_globe(() => {
+    main_host().edit_disk(disk => {
+      with Fs, Disk, FileInfo, FileControl = edit disk { file_details.make_symlink("out", "soft") }
+    })
+
+    (target, cover) = each(("out", "out"), ("out", "./out"), ("out", "soft"), ("soft", "out"))
+    result = run_command("in {target} --to rotated {coast_means} --cover {cover}")
+    expect result.exit_code == 2 and result.stderr.contains("--cover is the same file as TARGET")
+    expect read_file_bytes("out") is none
+  })
+}
+
 test "a source that's absent or damaged exits with 1" with scenarios {
   with_globe(() => {
     rest = "out {unrotated} {globe_grid}"

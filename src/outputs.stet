@@ -1,5 +1,18 @@
 // Saves the target, and beside it any raster of covers.
+import file_details
 import io
+
+// Whether one output would replace the other, or be mixed with it. Neither has to exist yet.
+pub fn collide(target: Path, cover: Path) -> Bool {
+  if target.display() == "/dev/null" { return false }
+  if io.stat(target) is not none or io.stat(cover) is not none {
+    return io.is_same_file(target, cover)
+  }
+
+  // A save follows a link, even to a file that it then has to create.
+  (first, second) = (file_details.resolve_link(target), file_details.resolve_link(cover))
+  io.is_within(first, second) and io.is_within(second, first)
+}
 
 // `fill` gets a function that adds to the target, and one that adds to the covers.
 pub fn save<E>(
