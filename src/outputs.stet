@@ -23,5 +23,13 @@ pub fn save<E>(
   cover_path = cover
     else return io.save_or_print(target, add => fill(add, _ => panic("no covers were asked for")))
 
-  io.save_or_print(target, add => io.save_or_print(cover_path, add_cover => fill(add, add_cover)))
+  // The inner save ends first, and if it fails, so does the outer. A pipe goes inside a file, since
+  // its last write may find that the reader has gone. Of two files, the target is replaced last.
+  if is_stream(target) and not is_stream(cover_path) {
+    io.save_or_print(cover_path, add_cover => io.save_or_print(target, add => fill(add, add_cover)))
+  } else {
+    io.save_or_print(target, add => io.save_or_print(cover_path, add_cover => fill(add, add_cover)))
+  }
 }
+
+fn is_stream(path: Path) -> Bool { io.stat(path) is some(stat) and stat.kind != :file }

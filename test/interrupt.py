@@ -1,5 +1,5 @@
 #!/usr/bin/env python3
-"""Checks that a run that's told to stop leaves the old target, and no unfinished file beside it."""
+"""Checks that a run that's told to stop leaves the old outputs, and no unfinished file."""
 import os
 import pathlib
 import resource
@@ -18,7 +18,9 @@ def write_zeros(width, height):
 
 
 def check_stops(target_grid, stop, delay=0):
-    pathlib.Path("out").write_text("earlier")
+    outputs = [pathlib.Path("out"), pathlib.Path("cover")]
+    for output in outputs:
+        output.write_text("earlier")
     before = set(os.listdir())
 
     # A run would inherit a signal that's ignored here, as one is under nohup.
@@ -32,7 +34,7 @@ def check_stops(target_grid, stop, delay=0):
     run.send_signal(stop)
     assert run.wait() == -stop, stop
     assert set(os.listdir()) == before, stop
-    assert pathlib.Path("out").read_text() == "earlier", stop
+    assert all(output.read_text() == "earlier" for output in outputs), stop
 
 
 # SIGXCPU would otherwise dump core here.
@@ -45,7 +47,9 @@ for stop in [signal.SIGINT, signal.SIGTERM, signal.SIGHUP, signal.SIGXCPU]:
 
 # This one reads two long rows, and then spends minutes on them without reading again.
 write_zeros(8_000_000, 2)
-check_stops("--size 72x36 --first 1,-87.5 --step 5,5 --method area", signal.SIGINT, delay=0.5)
+means = "--size 72x36 --first 1,-87.5 --step 5,5 --method area"
+check_stops(means, signal.SIGINT, delay=0.5)
+check_stops(f"{means} --cover cover", signal.SIGINT, delay=0.5)
 
 # Each of these has a single batch, which would read most of 200 GB.
 write_zeros(320_000, 160_000)

@@ -1,0 +1,68 @@
+#!/usr/bin/env python3
+"""Checks --cover with real pipes and devices, as either output or as both."""
+import os
+import pathlib
+import signal
+import struct
+import subprocess
+
+SMALL = "--size 4x1 --first 5,0 --step 8,4"
+LARGE = "--size 1100x1000 --first 0,-5 --step 0.02,0.01"  # This takes two batches.
+
+header = struct.pack("<8sIIddddf", b"OBLIQUE1", 5, 1, 0, 0, 4, 4, 512)
+pathlib.Path("in").write_bytes(header + struct.pack("<5f", 8, 13, 512, 8, 15))
+kept = pathlib.Path("kept")
+
+
+def run(arguments, stdout=subprocess.PIPE):
+    command = [os.environ["PROGRAM"], "in", *f"{arguments} --to rotated --pole 180,90".split()]
+    return subprocess.run(command, stdout=stdout, stderr=subprocess.PIPE, timeout=60)
+
+
+def output_of(arguments):
+    result = run(arguments)
+    assert result.returncode == 0, (arguments, result.stderr)
+    return result.stdout
+
+
+def check_keeps_file(arguments, exit_codes, stdout=subprocess.PIPE):
+    kept.write_text("earlier")
+    before = set(os.listdir())
+    result = run(arguments, stdout)
+    assert result.returncode in exit_codes, (arguments, result.returncode)
+    assert not result.stdout, arguments
+    assert kept.read_bytes() == b"earlier", arguments
+    assert set(os.listdir()) == before, arguments
+
+
+os.mkfifo("means_pipe")
+os.mkfifo("covers_pipe")
+reading_end, closed_pipe = os.pipe()
+os.close(reading_end)
+
+# A closed pipe ends a run by SIGPIPE, but a very short run may fail before it notices the signal.
+for grid, ends_when_closed in [(SMALL, [-signal.SIGPIPE, 1]), (LARGE, [-signal.SIGPIPE])]:
+    area = f"{grid} --method area --min-cover 0.5"
+    means = output_of(f"/dev/stdout {area}")
+    covers = output_of(f"/dev/stdout {grid} --method cover")
+
+    assert output_of(f"/dev/stdout {area} --cover kept") == means
+    assert kept.read_bytes() == covers
+    assert output_of(f"kept {area} --cover /dev/stdout") == covers
+    assert kept.read_bytes() == means
+    assert output_of(f"/dev/null {area} --cover /dev/null") == b""
+
+    readers = [subprocess.Popen(["timeout", "60", "cp", f"{name}_pipe", name])
+               for name in ["means", "covers"]]
+    output_of(f"means_pipe {area} --cover covers_pipe")
+    assert [reader.wait() for reader in readers] == [0, 0]
+    assert pathlib.Path("means").read_bytes() == means
+    assert pathlib.Path("covers").read_bytes() == covers
+
+    # A small raster is only written as its output is closed, so that's when these fail.
+    for outputs in ["{} --cover kept", "kept --cover {}"]:
+        check_keeps_file(f"{outputs.format('/dev/full')} {area}", [1])
+        check_keeps_file(f"{outputs.format('/dev/stdout')} {area}", ends_when_closed, closed_pipe)
+
+for pipe in ["/dev/stdout", "/dev/fd/1"]:
+    check_keeps_file(f"/dev/stdout {SMALL} --method area --cover {pipe}", [2])
