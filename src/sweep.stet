@@ -30,8 +30,8 @@ fn Batch.overlaps(self, offset: Int, window: Window) -> List<Overlap> {
 }
 
 // `rows` are the source's rows that the cell still needs, and it has had `overlaps_done` of the
-// overlaps in the first.
-data Progress { rows: Indexes, overlaps_done: Int = 0, tally: Tally }
+// overlaps in the first. Its `area` is kept since finding it again, for each measure, is slow.
+data Progress { area: F64, rows: Indexes, overlaps_done: Int = 0, tally: Tally }
 
 // A cell that isn't finished has its offset in one of the last three lists.
 pub type Sweep {
@@ -49,9 +49,10 @@ pub fn Sweep.new(batch: Batch, step_size: StepSize = StepSize {}) -> Sweep {
   claim identical(result.batch, batch)
   claim every contents: List<u8> { result.stays_in_range(contents) }
 
-  cells = parallel.filled_by(batch.size, offset => Progress {
-    rows: batch.footprint(offset).rows_in(batch.source.grid) else Indexes { first: 0, end: 0 },
-    tally: Tally(),
+  cells = parallel.filled_by(batch.size, offset => {
+    footprint = batch.footprint(offset)
+    rows = footprint.rows_in(batch.source.grid) else Indexes { first: 0, end: 0 }
+    Progress { area: footprint.area, rows, tally: Tally() }
   })
 
   var waiting = List<Int>()
@@ -144,9 +145,9 @@ fn Progress.advanced(
   }
 
   if overlaps.size < limit {
-    Progress { rows: Indexes { ..@rows, first: row + 1 }, tally }
+    Progress { area: @area, rows: Indexes { ..@rows, first: row + 1 }, tally }
   } else {
-    Progress { rows: @rows, overlaps_done: @overlaps_done + limit, tally }
+    Progress { ..self, overlaps_done: @overlaps_done + limit, tally }
   }
 }
 
@@ -162,6 +163,6 @@ pub fn Sweep.results(self, measure: Measure) -> List<F32?> {
   }
 
   parallel.filled_by(@cells.size, offset => {
-    @cells[offset].tally.result(measure, @batch.footprint(offset).area)
+    @cells[offset].tally.result(measure, @cells[offset].area)
   })
 }

@@ -77,6 +77,12 @@ piped = reproject(f"field /dev/stdout {AVERAGE} --cache {8 * WIDTH} --stats", CO
 assert piped.stdout == contents("means")
 assert piped.stderr == f"cells: 64800, missing: 0, blocks read: {HEIGHT}\n".encode(), piped.stderr
 
+# With --cover, one run gives the files of two, and reads no more.
+reproject("field covers_alone --to rotated --pole -162,39.25 --method cover", COARSE)
+both = reproject(f"field /dev/stdout {AVERAGE} --cover covers --cache {8 * WIDTH} --stats", COARSE)
+assert (both.stdout, both.stderr) == (piped.stdout, piped.stderr)
+assert contents("covers") == contents("covers_alone")
+
 
 def total(path, width, step):
     """The sum of value times area, over a global grid whose first row is the southmost."""
