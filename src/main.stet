@@ -53,6 +53,9 @@ fn convert(
   job: Job,
   budget: Size,
 ) -> Stats {
+  // The job gives covers just when there's a file for them.
+  proved require job.also_cover == (cover_path is not none)
+
   // Only the target and the cover are written, and only once they're known not to be the source.
   claim never uses files except [files.read, io.save_or_print]
   claim before io.save_or_print(out, _) {
@@ -60,6 +63,13 @@ fn convert(
       and any io.is_same_file(first, second) returned same {
         identical(first, source_path) and identical(some(second), out) and not same
       }
+  }
+
+  // Nothing is written if one output would spoil the other.
+  claim before io.save_or_print(_, _) {
+    cover_path is none or any outputs.collide(first, second) returned collides {
+      identical(first, target_path) and identical(some(second), cover_path) and not collides
+    }
   }
 
   // The file that's read is the source, and a run only succeeds once its job is done.

@@ -14,14 +14,14 @@ pub fn collide(target: Path, cover: Path) -> Bool {
   io.is_within(first, second) and io.is_within(second, first)
 }
 
-// `fill` gets a function that adds to the target, and one that adds to the covers.
+// `fill` gets a function that adds to the target, and one that adds to the covers. With no `cover`,
+// those go nowhere.
 pub fn save<E>(
   target: Path,
   cover: Path?,
   fill: fn(fn([u8]) fails io.Error, fn([u8]) fails io.Error) fails E | io.Error,
 ) fails E | io.Error {
-  cover_path = cover
-    else return io.save_or_print(target, add => fill(add, _ => panic("no covers were asked for")))
+  cover_path = cover else return io.save_or_print(target, add => fill(add, _ => {}))
 
   // The inner save ends first, and if it fails, so does the outer. A pipe goes inside a file, since
   // its last write may find that the reader has gone. Of two files, the target is replaced last.

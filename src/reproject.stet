@@ -43,12 +43,10 @@ pub fn Job.run(
     @is_piece(@method, old source, batch_size, write.calls.size, bytes)
   }
 
-  claim if succeeds {
-    write_cover.calls.size == if @also_cover { pieces } else { 0 }
-  }
-
+  claim if succeeds and @also_cover { write_cover.calls.size == pieces }
   claim before write_cover(bytes, _) {
-    @is_piece(:over_area(:cover), old source, batch_size, write_cover.calls.size, bytes)
+    @also_cover
+      and @is_piece(:over_area(:cover), old source, batch_size, write_cover.calls.size, bytes)
   }
 
   // Only `load` reads the source, so a run checks for a signal between any two reads.
