@@ -482,6 +482,15 @@ test "after a kill, a power loss or a disk failure, the target is old or new" wi
   })
 }
 
+test "after a kill or a power loss, each of two outputs is old or new" with scenarios {
+  with_globe(() => {
+    write_file("out", "earlier")
+    write_file("cover", "earlier")
+    command = "in out --to rotated {coast_means} --cover cover"
+    check_all_or_nothing(command, ignored_files: [each("out", "cover")])
+  })
+}
+
 test "if either output can't be opened, the other is left as it was" with scenarios {
   with_globe(() => {
     write_file("folder/file", "")
