@@ -35,9 +35,10 @@ of the nearest valid one. The third is outside the source.
 | `--method area` | The mean of the valid source cells that a target cell overlaps, weighted by each overlap's area on the sphere. |
 | `--method cover` | The share of a target cell's area that lies on valid source cells, from 0 to 1. It's never missing. |
 | `--min-cover SHARE` | For `area`: the cover that a mean needs, from 0 to 1, and 1 by default. It may be short by 0.001. With less, or with no valid overlap, the result is missing. |
+| `--cover FILE` | For `area`: also write to FILE the raster that `--method cover` would give. Like TARGET, it may be a pipe. It can't be SOURCE or TARGET. |
 | `--fallback nearest` (default), `--fallback missing` | For `bilinear` and `nearest`: if a needed cell is missing, copy the nearest valid cell that's less than one cell away, or always mark the result missing. |
 | `--cache BYTES` | The most bytes of source blocks to keep, 64M by default. It has to hold two rows. |
-| `--stats` | Print the counts of cells, missing cells and block reads on standard error. |
+| `--stats` | Print the counts of TARGET's cells, its missing cells and block reads on standard error. |
 
 It exits with 1 if a file can't be read or written, and with 2 for a mistake in the command line.
 A run uses about 100 MB besides the cache and one row of the source. A global field of 100 million
@@ -46,7 +47,9 @@ rows that don't fit in the cache are read many times.
 
 ## Averaging
 Use `--method area` to take a fine field to a coarse grid. For a total along a coast, run it with
-`--min-cover 0`, run `--method cover` too, and add up value × cover × area over the valid results.
+`--min-cover 0 --cover FILE`, and add up value × cover × area over the valid results. The covers
+come from the same pass, so they add little time and no reads. FILE is replaced just before TARGET,
+so only count on the two belonging together if the run exits with 0.
 
 Under a tilted pole, taking 3600x1800 cells to 360x180 takes about a second on four cores, and to
 another 3600x1800 about 20 seconds. With no tilt, it's over ten times quicker.
@@ -73,7 +76,7 @@ Everything is little-endian. The file doesn't say which coordinates it's in.
 ## What's proved, and what's tested
 Proved:
 - The run uses the budget, method, fallback, minimum cover, direction, pole and target grid that
-  were read from the command line.
+  were read from the command line. It gives a second raster just when `--cover` is there.
 - Each row is in the range of the block that the block index names, and of no other block.
 - A wrapped column is from zero to the width minus one, and a whole number of turns from where it
   was.
@@ -99,8 +102,13 @@ Proved:
   what the source file holds at its position, or averaged just as it would be from the file with no
   cache. So the budget never changes a bit of the results. This supposes that the source doesn't
   change meanwhile, and it ends where the bytes are passed on to be saved.
+- With `--cover`, the target is given in just that way too, so asking for the cover changes no bit
+  of it. The second raster is the one that `--method cover` gives, under any budget and any
+  `--min-cover`. That each raster's bytes then go to the right file is only tested.
 - The blocks in the cache never add up to more than the budget. A block that's being read is extra.
-- Only TARGET is saved, and only after the system has said that it isn't the same file as SOURCE.
+- Only TARGET and the file that `--cover` names are saved, and each only after the system has said
+  that it isn't the same file as SOURCE. Neither is saved if they're found to be one file. Finding
+  that is only tested.
 - A run checks whether it's been told to stop before it reads each block.
 - A rotation matrix and then its inverse return a direction to within 1e-12 along each axis.
 
@@ -120,7 +128,10 @@ Only tested:
   to the cell that `--method nearest` needs.
 - The 1% of a cell that's allowed at a pole.
 - Reading the options from their text, their defaults, and the counts that `--stats` prints.
+- That `--cover` reads no more blocks, and that either output may be a pipe.
 - That a valid run succeeds. The proofs say nothing of what a run that panics would have given.
 - A signal stops a run, and its unfinished output is removed.
 - Damaged files and wrong options are refused. After a failure, a signal, a kill or a power loss,
-  the target file is the old one or the complete new one.
+  each output file is the old one or the complete new one. After a disk failure, a new target file
+  has the new covers beside it. If one output can't be opened, or is a pipe that fails, the other's
+  file is kept.
