@@ -71,6 +71,8 @@
 - SIGINT, SIGTERM, SIGHUP and SIGXCPU stop a run and remove its unfinished output. Any other signal
   that ends it, or a disk or an unread pipe that stalls the cleanup for five seconds, leaves a
   hidden file beside each output file, which the next run to that file removes.
+- After its cleanup, a run ends by the signal that stopped it. For SIGXCPU it instead says that the
+  CPU time limit was exceeded, and exits with 152, which is what a shell shows for that signal.
 - Either output may be a pipe, such as /dev/stdout. A pipe keeps whatever was written before a
   failure. If it can't be written to the end, the other output's file isn't replaced.
 - The two outputs are written side by side, so if both are pipes, each needs its own reader.

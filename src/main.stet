@@ -138,6 +138,14 @@ fn run() -> u8 {
 fn main() -> u8 {
   // A signal cancels the run, which then removes its unfinished output. That may be very large.
   (exit_code, received) = sockets.until_signal([:int, :term, :hup, :xcpu], 5s, run)
-  if received is some(signal) { Signals.exit_with_signal(signal) }
+  signal = received else return exit_code
+
+  // Stet's runtime doesn't always manage to end a program by this signal, and then exits with its
+  // code instead. So always use the code, and say why, as a shell would have.
+  if signal == :xcpu {
+    return io.report(signal.exit_code(), "oblique: CPU time limit exceeded")
+  }
+
+  Signals.exit_with_signal(signal)
   exit_code
 }

@@ -26,18 +26,21 @@ def check_stops(target_grid, stop, delay=0):
     # A run would inherit a signal that's ignored here, as one is under nohup.
     signal.signal(stop, signal.SIG_DFL)
     arguments = f"in out --to rotated --pole 0,0 {target_grid}"
-    run = subprocess.Popen([os.environ["PROGRAM"], *arguments.split()])
+    run = subprocess.Popen([os.environ["PROGRAM"], *arguments.split()], stderr=subprocess.PIPE)
     while set(os.listdir()) == before and run.poll() is None:
         time.sleep(0.01)
 
     time.sleep(delay)
     run.send_signal(stop)
-    assert run.wait() == -stop, stop
+    _, errors = run.communicate()
+    is_cpu_limit = stop == signal.SIGXCPU
+    assert run.returncode == (152 if is_cpu_limit else -stop), (stop, run.returncode, errors)
+    assert (b"CPU time limit exceeded" in errors) == is_cpu_limit, (stop, errors)
     assert set(os.listdir()) == before, stop
     assert all(output.read_text() == "earlier" for output in outputs), stop
 
 
-# SIGXCPU would otherwise dump core here.
+# A run that didn't catch SIGXCPU would otherwise dump core here.
 resource.setrlimit(resource.RLIMIT_CORE, (0, 0))
 
 # This run spends its time on a large target.
