@@ -74,46 +74,51 @@ Everything is little-endian. The file doesn't say which coordinates it's in.
 | 52 | f32 each | the cells, row by row |
 
 ## What's proved, and what's tested
-Proved:
-- The run uses the budget, method, fallback, minimum cover, direction, pole and target grid that
-  were read from the command line. It gives a second raster just when `--cover` is there.
-- Each row is in the range of the block that the block index names, and of no other block.
+The proofs suppose that the source doesn't change during a run. They follow each raster up to where
+its bytes are passed on to be saved.
+
+Proved, of a whole run:
+- It uses the budget, method, fallback, direction, pole and target grid that were read from the
+  command line. It gives a second raster just when `--cover` is there.
+- If it succeeds, it gives the target's header and then every cell in order. Each cell is what the
+  source file would give with no cache, so the budget never changes a bit of the results.
+- Asking for the cover changes no bit of the target. The second raster is the one that
+  `--method cover` gives, under any budget and any `--min-cover`.
+- Only TARGET and the file that `--cover` names are saved, and only after the system has said that
+  neither is SOURCE. Nothing is saved if the two are found to be one file.
+- A cell is read as missing exactly when it's the marker, a NaN or an infinity.
+- The marker is written exactly when a result is missing, and any other result reads back as valid.
+
+Proved, of the cache:
+- Each row is in the block that the block index names, and in no other.
+- The cached blocks never add up to more than the budget. A block that's being read is extra.
+
+Proved, of sampling:
+- A rotation matrix and then its inverse return a direction to within 1e-12 along each axis.
+- No target cell is sampled past a pole.
 - A wrapped column is from zero to the width minus one, and a whole number of turns from where it
   was.
-- The cells that are chosen for a point are inside the source, and adjacent. The last column is
+- The cells that are used for a point are inside the source, and adjacent. The last column is
   blended with the first only if the gap between them is at most 1.01 steps.
-- Those are the cells around the point, whose place is right to 1e-5 of a cell, in a seam and past
-  the outer centers too. A point within 0.499 of a cell of the outer centers is inside the source,
-  and one that's more than 0.511 beyond them is outside. This leaves out a source with a step or a
-  seam under 1e-6 degrees, and a point with an angle beyond 360 degrees, which a rotation shouldn't
-  give.
-- No target cell's center is past a pole.
-- A cell is read as missing exactly when it's the marker, a NaN or an infinity.
-- If one of the four cells around a sampled point is missing, nothing is blended. What's written is
-  an exact copy of the nearest valid one of them, or the marker, just as `--fallback` says.
-- A missing cell never enters a mean, and a mean is within the range of the file's valid cells that
-  it's found to overlap. So a constant field stays constant, and rain is never negative. Finding the
-  overlaps is only tested.
-- A cover is from 0 to 1, and is never missing. Given the overlaps and the cell's area, a mean is
-  missing if it has no valid overlap or its cover is over 0.00100001 short. With a valid overlap and
-  a cover that's at most 0.001 short, it isn't.
-- The marker is written exactly when a result is missing, and any other result reads back as valid.
-- A run that succeeds gives the target's header and then every cell in order. Each is sampled from
-  what the source file holds at its position, or averaged just as it would be from the file with no
-  cache. So the budget never changes a bit of the results. This supposes that the source doesn't
-  change meanwhile, and it ends where the bytes are passed on to be saved.
-- With `--cover`, the target is given in just that way too, so asking for the cover changes no bit
-  of it. The second raster is the one that `--method cover` gives, under any budget and any
-  `--min-cover`. That each raster's bytes then go to the right file is only tested.
-- The blocks in the cache never add up to more than the budget. A block that's being read is extra.
-- Only TARGET and the file that `--cover` names are saved, and each only after the system has said
-  that it isn't the same file as SOURCE. Neither is saved if they're found to be one file. Finding
-  that is only tested.
-- A run checks whether it's been told to stop before it reads each block.
-- A rotation matrix and then its inverse return a direction to within 1e-12 along each axis.
+- Those are the cells around the point, to within 1e-5 of a cell. At the source's own pole, its
+  first column is used. The source ends half a cell past its outer centers, give or take 0.011 of a
+  cell. This leaves out a source with a step or a seam under 1e-6 degrees, and a point with an angle
+  beyond 360 degrees, which a rotation shouldn't give.
+- If one of the four cells around a point is missing, nothing is blended. What's written is an exact
+  copy of the nearest valid one of them, or the marker, just as `--fallback` says.
+
+Proved, of averaging. Finding the overlaps and adding them up is only tested, so these rules don't
+say that a mean or a cover has the right value:
+- A missing cell never enters a mean, and a mean is within the range of the valid cells that it's
+  found to overlap. So a constant field stays constant, and rain is never negative.
+- A cover is from 0 to 1, and is never missing. But like any result that equals the marker, it's
+  written one float higher. So if the marker is 0, a cover of 0 becomes 1.4e-45, and if it's 1, a
+  cover of 1 becomes 1.0000001.
+- A mean is missing just when it has no valid overlap, or its cover is more than 0.001 short of the
+  minimum, give or take 1e-8. That this minimum is the one from `--min-cover` is only tested.
 
 Checked on every run:
-- The rotation matrix is orthonormal, which that last proof relies on.
+- The rotation matrix is orthonormal, which the proof about its inverse relies on.
 - No mean or cover is a NaN, which the proofs of their ranges rely on.
 - The source's size and modification time are the same at the end as at the start.
 
@@ -122,15 +127,18 @@ Only tested:
   arc**. The sines and arctangents in it aren't proved.
 - Working out a target cell's center, rotating it the right way, and the bilinear formula. Whole
   runs are compared with a slow, independent model, in both directions and under many budgets.
-- Which cells overlap, by how much, and the weighted sum. Means and covers are compared with a
-  model's numerical integration, and cells down to 1e-6 degrees are checked around both poles.
+- Rotating a cell's outline, which cells it overlaps, by how much, and the sums that give a mean and
+  a cover. Those are compared with a model's numerical integration, and cells down to 1e-6 degrees
+  are checked around both poles.
 - That averaging keeps the total, that cells which touch don't overlap, and that each place belongs
   to the cell that `--method nearest` needs.
 - The 1% of a cell that's allowed at a pole.
 - Reading the options from their text, their defaults, and the counts that `--stats` prints.
+- That each raster goes to the right file, and finding that TARGET and `--cover` name one file.
 - That `--cover` reads no more blocks, and that either output may be a pipe.
 - That a valid run succeeds. The proofs say nothing of what a run that panics would have given.
-- A signal stops a run, and its unfinished output is removed.
+- A signal stops a run, and its unfinished output is removed. All that's proved is that a run checks
+  for one before it reads each block.
 - Damaged files and wrong options are refused. After a failure, a signal, a kill or a power loss,
   each output file is the old one or the complete new one. After a disk failure, a new target file
   has the new covers beside it. If one output can't be opened, or is a pipe that fails, the other's
