@@ -1,13 +1,7 @@
 # Notes
 
 ## Open questions about the spec
-- **What if `--cover` names SOURCE or TARGET?** The run exits with 2 and writes nothing, though the
-  ticket says to replace whatever is there. SOURCE would break rule 6, and TARGET rule 9 or 10. That
-  goes for a link, and for one pipe that's named twice. Both outputs may be /dev/null.
-- **Must TARGET and the cover's file be replaced in one step?** They aren't. Each is replaced whole,
-  once every cell is worked out, and the cover's goes first. So a failure, a signal or a kill while
-  TARGET is being put in place leaves the new cover beside the old TARGET, and the run doesn't exit
-  with 0. The alternative is a journal, which needs access to the folders of both.
+None.
 
 ## Rules that must always hold
 1. Rotating a cell center and rotating it back returns it to within 1e-9 degrees of arc.
@@ -59,6 +53,11 @@
   itself is never missing.
 - `--min-cover` and `--cover` are refused with any method but `area`, and `--fallback` with `area`
   or `cover`, even if it names the default.
+- If `--cover` names SOURCE or TARGET, the run exits with 2 and writes nothing. That goes for a
+  link, and for one pipe that's named twice. Both outputs may be /dev/null.
+- Each output is replaced whole, once every cell is worked out, and the cover's goes first. So a
+  failure, a signal or a kill while TARGET is being put in place leaves the new cover beside the old
+  TARGET, and the run doesn't exit with 0.
 - `--cover` reads no more blocks and adds little time. `--min-cover` doesn't affect its file, and
   `--stats` counts only TARGET's cells.
 - The target has the source's marker. A blend, a mean or a cover that happens to equal it is moved
