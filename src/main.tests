@@ -168,15 +168,56 @@ test "a target cell may contain the source's pole, or be the whole sphere" with 
   })
 }
 
+test "a rounded step leaves no holes in a global field" with scenarios {
+  with_globe(() => {
+    layout = Grid(1080, 540, at(-179.83335, -89.83335), at(0.3333, 0.3333))
+    write_file("in", raster_of(layout, List.filled(1080 * 540, F32(7.0))))
+    for target in [
+      "--size 1x180 --first 179.5,-89.5 --method area",
+      "--size 360x1 --first -179.5,90",
+    ] {
+      expect cells_from("--to rotated --pole 180,90 --step 1,1 {target}").all(cell => cell == 7.0)
+    }
+  })
+}
+
+// One row of 8, 10 and 12.
+fn write_three_columns(first: Point, step: Point) {
+  write_file("in", raster_of(Grid(3, 1, first, step), [8.0, 10.0, 12.0]))
+}
+
+test "a gap of up to 1.25 steps is a seam, and a wider one is outside the source" with scenarios {
+  with_globe(() => {
+    write_three_columns(at(0.0, 0.0), at(112.0, 4.0))
+    expect cells_from("{unrotated} --size 1x1 --first 292,0 --step 40,4 --method area") == [10.0]
+    expect cells_from("{unrotated} --size 3x1 --first 258,0 --step 34,4") == [11.0, 10.0, 9.0]
+
+    write_three_columns(at(0.0, 0.0), at(108.0, 4.0))
+    expect cells_from("{unrotated} --size 1x1 --first 288,0 --step 72,4 --method cover") == [0.5]
+  })
+}
+
+test "an edge row reaches a pole that's a quarter of a cell away, or else ends" with scenarios {
+  with_globe(() => {
+    write_three_columns(at(0.0, 40.0), at(120.0, 80.0))
+    expect cells_from("{unrotated} --size 1x3 --first 0,84 --step 4,3 --method nearest")
+      == [8.0, 8.0, 8.0]
+
+    write_three_columns(at(0.0, 40.0), at(120.0, 60.0))
+    expect cells_from("{unrotated} --size 1x5 --first 0,68 --step 4,5 --method nearest")
+      == [8.0, marker, marker, marker, marker]
+  })
+}
+
 test "beside a pole, the source covers just what the nearest method finds" with scenarios {
   with_globe(() => {
-    // The source ends 0.5, 1.5 or 2.5 degrees short of the pole, and 1% of its cell is 1 degree.
-    rings = "{unrotated} --size 1x4 --first 0,88.25 --step 360,0.5"
-    for (center, covers) in [(39.5, "1 1 1 1"), (38.5, "1 0 1 0"), (37.5, "0 0 0 0")] {
+    // The source's cell is 100 degrees high, and ends 0.5, 1.5, 2.5, 25 or 25.5 short of the pole.
+    rings = "{unrotated} --size 1x50 --first 0,65.25 --step 360,0.5"
+    for (center, cover) in [(39.5, 1), (38.5, 1), (37.5, 1), (15.0, 1), (14.5, 0)] {
       write_file("in", raster_of(Grid(1, 1, at(0.0, center), at(360.0, 100.0)), [1.0]))
       nearest = cells_from("{rings} --method nearest")
       expect cells_from("{rings} --method area") == nearest
-      expect cells_from("{rings} --method cover").map(cover => "{cover}").join(" ") == covers
+      expect cells_from("{rings} --method cover") == List.filled(50, F32(cover))
     }
   })
 }
