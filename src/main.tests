@@ -334,8 +334,28 @@ test "any target cell has the model's mean and cover" (
   latitude: model.PoleLatitude,
   size: CellSize,
 ) with scenarios {
-  center = (F64(longitude) + 0.123, F64(latitude))
-  step = size.degrees
+  expect_model_average(case, (F64(longitude) + 0.123, F64(latitude)), size.degrees)
+}
+
+test "so has one that ends at its own pole, and contains the source's" with scenarios {
+  var cells: [u8; 48] = [0; 48]
+  cells[43] = 218
+  cells[44] = 102
+  case = Case {
+    region: :globe,
+    cells,
+    marker: :huge,
+    to: :geographic,
+    pole_longitude: 0,
+    pole_latitude: -86,
+    method: :nearest,
+    fallback: :nearest,
+  }
+
+  expect_model_average(case, (0.123, -90.0), CellSize.small.degrees)
+}
+
+fn expect_model_average(case: Case, center: (F64, F64), step: (F64, F64)) {
   expected = case.averaged(center, step)
   scenarios.run(main, autostart: false, () => {
     target = "--size 1x1 --first {center.0},{center.1} --step {step.0},{step.1}"

@@ -188,7 +188,10 @@ fn Case.across(self, west: Meridian, east: Meridian, south: F64, north: F64) -> 
   middle = Meridian { longitude, sums: @along(longitude, south, north) }
   degrees = east.longitude - west.longitude
   bend = west.sums.plus(east.sums).plus(middle.sums, -2.0)
-  if degrees > 2.0 or degrees * (bend.area.abs() + bend.total.abs() / 256.0) > 2e-5 {
+
+  // A strip that ends at a pole has little area, and so can only bear a small error.
+  allowed = min(2e-5, 1e-4 * (north.to_radians().sin() - south.to_radians().sin()))
+  if degrees > 2.0 or degrees * (bend.area.abs() + bend.total.abs() / 256.0) > allowed {
     return @across(west, middle, south, north).plus(@across(middle, east, south, north))
   }
 
