@@ -107,6 +107,11 @@ pub fn Grid.locate(self, point: Point) -> Position? {
     }
   }
 
+  // A global grid that reaches both poles has no holes, however small its steps are.
+  claim if @is_whole_sphere() and point.longitude.abs() <= 360.0 and point.latitude.abs() <= 90.0 {
+    result is some(position) and position.columns.beyond == 0
+  }
+
   // Every longitude meets at a pole, and the one that a rotation gives there is only noise.
   is_pole = point.latitude.abs() >= 90.0 - sphere.tolerance
   longitude = if is_pole { @first.longitude } else { point.longitude }

@@ -11,7 +11,21 @@ spec fn Grid.is_resolvable(self) -> Bool {
 spec fn Grid.extent(self) -> F64 { F64(@width - 1) * @step.longitude }
 spec fn Grid.gap(self) -> F64 { 360.0 - @extent() }
 
-spec fn Grid.is_global(self) -> Bool { @gap() <= 1.01 * @step.longitude }
+// In these two, the last digit is for rounding, which would otherwise decide a tie.
+spec fn Grid.is_global(self) -> Bool { @gap() <= 1.250000001 * @step.longitude }
+
+spec fn Grid.has_pole(self, pole: F64) -> Bool {
+  -0.750000001 <= (pole - @first.latitude) / @step.latitude <= F64(@height - 1) + 0.750000001
+}
+
+// Whether the grid has the pole that's on this latitude's side of it.
+spec fn Grid.has_pole_toward(self, latitude: F64) -> Bool {
+  @has_pole(if latitude > @first.latitude { 90.0 } else { -90.0 })
+}
+
+pub spec fn Grid.is_whole_sphere(self) -> Bool {
+  @is_global() and @has_pole(90.0) and @has_pole(-90.0)
+}
 
 spec fn Grid.are_adjacent_rows(self, rows: Span) -> Bool {
   rows.after == if rows.ticks == 0 { rows.before } else { rows.before + 1 }
@@ -35,17 +49,19 @@ spec fn Grid.degrees_east(self, point: Point) -> F64 {
   (longitude - @first.longitude).floor_mod(360.0)
 }
 
-// The rim is half a cell, and another hundredth beside a pole.
+// The rim is half a cell, and up to another quarter on the way to a pole that the grid has.
 spec fn Grid.is_at_row(self, rows: Span, latitude: F64) -> Bool {
   row = (latitude - @first.latitude) / @step.latitude
   inside = row.clamp(0.0, F64(@height - 1))
-  -0.511 <= row <= F64(@height) - 0.489
+  rim = if @has_pole_toward(latitude) { 0.751 } else { 0.501 }
+  -rim <= row <= F64(@height - 1) + rim
     and is_near(rows.place(), inside)
     and is_near(rows.beyond, (row - inside).abs())
 }
 
 spec fn Grid.covers_row(self, latitude: F64) -> Bool {
   -0.499 <= (latitude - @first.latitude) / @step.latitude <= F64(@height) - 0.501
+    or (latitude.abs() <= 90.0 and @has_pole_toward(latitude))
 }
 
 spec fn Grid.is_at_column(self, columns: Span, east: F64) -> Bool {

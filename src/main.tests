@@ -1,4 +1,5 @@
 // These tests run the real main on a simulated machine.
+import arrays
 import file_details
 import sim
 import tasks
@@ -218,6 +219,31 @@ test "beside a pole, the source covers just what the nearest method finds" with 
       nearest = cells_from("{rings} --method nearest")
       expect cells_from("{rings} --method area") == nearest
       expect cells_from("{rings} --method cover") == List.filled(50, F32(cover))
+    }
+  })
+}
+
+type Hundredths = Int where -50 <= it <= 25
+
+// Each edge of the source is up to a quarter of a cell short, or else past where it should be.
+test "a global source that reaches both poles never gives a missing result" (
+  size: (Few, Few),
+  short: (Hundredths, Hundredths, Hundredths),
+  pole: (model.PoleLongitude, model.PoleLatitude),
+  is_southward: Bool,
+) with scenarios {
+  (width, height) = (size.0 + 1, size.1 + 1)
+  [east, start, end] = arrays.map([short.0, short.1, short.2], it => F64(it) / 100.0)
+  north = if is_southward { -1.0 } else { 1.0 }
+  step = at(360.0 / (F64(width) + east), north * 180.0 / (F64(height) + start + end))
+  layout = Grid(width, height, at(-170.0, (0.5 + start) * step.latitude - north * 90.0), step)
+  with_globe(() => {
+    write_file("in", raster_of(layout, List.filled(width * height, F32(1.0))))
+    for rotation in [unrotated, "--to rotated --pole {pole.0},{pole.1}"] {
+      for method in ["bilinear", "nearest", "nearest --fallback missing", "area", "cover"] {
+        target = "--size 24x13 --first 0,-90 --step 15,15 --method {method}"
+        expect cells_from("{rotation} {target}").all(cell => cell == 1.0)
+      }
     }
   })
 }

@@ -1,5 +1,6 @@
 // A slow model of a whole run, which shares no code with the tool. It rotates by spherical
 // trigonometry. It samples by looking at every source cell, and averages by numerical integration.
+import arrays
 import ./options { Coordinates }
 import ./sampling { Fallback, Method }
 
@@ -8,6 +9,9 @@ pub table Region  | west: F64 | south: F64 | east_step: F64 | north_step: F64 | 
   globe_from_zero | 0.0       | 90.0       | 45.0           | -36.0           | true
   narrow_seam     | -20.0     | -75.0      | 49.0           | 30.0            | true
   overlapping     | 300.0     | 75.0       | 55.0           | -30.0           | true
+  rounded         | -150.0    | -70.0      | 44.0           | 28.5            | true
+  short_of_poles  | 10.0      | 68.0       | 43.7           | -27.3           | true
+  arctic          | 110.0     | -23.0      | 20.0           | 20.0            | false
   almost_global   | -150.0    | -75.0      | 43.5           | 30.0            | false
   pacific         | 110.0     | -50.0      | 20.0           | 20.0            | false
 }
@@ -95,14 +99,27 @@ fn Region.columns_apart(self, from: F64, to: F64) -> F64 {
   if @is_global { min(apart, F64(width) - apart) } else { apart }
 }
 
+// Where the source begins and ends, which is at a pole if that's within a quarter of a cell.
+fn Region.edges(self) -> [F64; 2] {
+  arrays.map([-0.5, F64(height) - 0.5], row => {
+    edge = @south + row * @north_step
+    if 90.0 - edge.abs() <= @north_step.abs() / 4.0 { 90.0 * edge.sign() } else { edge }
+  })
+}
+
+fn Region.row_at(self, latitude: F64) -> F64? {
+  [from, to] = @edges()
+  if latitude < min(from, to) or latitude > max(from, to) { return none }
+  (latitude - @south) / @north_step
+}
+
 type Candidate { value: F64?, weight: F64, distance: F64 }
 
 // Returns every source cell as seen from this point, or none if the point is outside them all.
 fn Case.candidates(self, longitude: F64, latitude: F64) -> List<Candidate>? {
   region = @region
   x = try region.column_at(longitude)
-  y = (latitude - region.south) / region.north_step
-  if y < -0.5 or y > F64(height) - 0.5 { return none }
+  y = try region.row_at(latitude)
 
   // In the rim, the edge cells have all the weight. A distance is always from the point itself.
   inner_x = if region.is_global { x } else { x.clamp(0.0, F64(width - 1)) }
@@ -155,7 +172,7 @@ pub fn Case.expect_target(self, file: [u8]) -> Int {
 fn Case.owner(self, longitude: F64, latitude: F64) -> Int? {
   (source_longitude, source_latitude) = @in_source(longitude, latitude)
   column = try (try @region.column_at(source_longitude)).round().to_int()
-  row = try ((source_latitude - @region.south) / @region.north_step).round().to_int(0, height - 1)
+  row = (try @region.row_at(source_latitude)).round().to_int_clamped(0, height - 1)
   row * width + column % width
 }
 
@@ -227,9 +244,10 @@ pub fn Case.whole_source(self) -> Sums {
       step / 2.0 + gap
     }
 
-    latitude = @region.south + F64(index / width) * @region.north_step
-    sines = [-0.5, 0.5].map(half => {
-      (latitude + half * @region.north_step).clamp(-90.0, 90.0).to_radians().sin()
+    sines = [index / width, index / width + 1].map(border => {
+      inner = @region.south + (F64(border) - 0.5) * @region.north_step
+      latitude = if border % height == 0 { @region.edges()[border / height] } else { inner }
+      latitude.to_radians().sin()
     })
 
     sums = sums.plus(

@@ -305,3 +305,19 @@ pub proof fn marker_means_missing(
   claim (written == header.marker.bits()) == is_missing
   claim (raster.decode_cell(written, header.marker) is none) == is_missing
 }
+
+// A global source that reaches both poles, and has no missing cell, has a value at every point.
+pub proof fn whole_sphere_has_no_holes(
+  sampler: Sampler,
+  contents: List<u8>,
+  header: Header,
+  point: sphere.Point,
+) {
+  require header.grid.is_whole_sphere()
+  require point.longitude.abs() <= 360.0, point.latitude.abs() <= 90.0
+  require every column in 0..header.grid.width {
+    every row in 0..header.grid.height { header.cell_in(contents, column, row) is not none }
+  }
+
+  claim sampler.value_at(contents, header, header.grid.locate(point)) is not none
+}
