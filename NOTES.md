@@ -19,14 +19,18 @@ None.
    that it overlaps. So a constant field stays exactly constant, and rain is never negative.
 9. Asking for the cover with `--cover` doesn't change a bit of TARGET.
 10. The file that `--cover` writes has the very bytes that `--method cover` gives, under any budget.
+11. A global source with no missing cell, that reaches both poles, never gives a missing result.
 
 ## Other rules
-- A source is global if the gap from its last column around to its first is at most 1.01 steps. Only
-  then are those two columns blended. A source may repeat columns past 360 degrees.
-- A source covers half a cell beyond its outer centers. In that rim, only the edge cells are used,
-  and nothing is blended across a pole. Anything farther out is missing.
-- To allow for an inexact step, a grid's rows may pass a pole by 1% of a cell, and a source whose
-  edge is that near to a pole covers it. A target's row that passes a pole is sampled at that pole.
+- Only a global source has its last column blended with its first. A source may repeat columns past
+  360 degrees.
+- A source covers half a cell beyond its outer centers, or on to a pole that it reaches. In that
+  rim, only the edge cells are used, and nothing is blended across a pole. A source that isn't
+  global reaches a pole only in its own longitudes.
+- The limits of 1.25 steps and a quarter of a cell may be passed by 1e-9 of a cell, so that rounding
+  doesn't decide a tie.
+- To allow for an inexact step, a grid's rows may pass a pole by 1% of a cell. A target's row that
+  passes a pole is sampled at that pole.
 - A point at the source's own pole is taken from the source's first column. So with no rotation, a
   sampled row on a pole becomes copies of its first cell, and is all missing if that one is.
 - Positions are rounded to 2^-24 of a cell, and a neighbor with no weight isn't needed. So with no
@@ -44,8 +48,6 @@ None.
   So a seam is shared equally, and a repeated column only counts up to 360 degrees from the first.
 - A target's row that passes a pole has its area around the latitude that its step gives, so it
   doesn't overlap the next row.
-- If a source's edge is from 1% to 2% of a cell short of a pole, every method finds the edge row in
-  a thin ring that's apart from it.
 - Cells that merely touch don't overlap, and a target cell inside one source cell is a copy of it.
   An overlap under 2e-12 degrees thick is a touch.
 - Cells under 1e-6 degrees of arc across are accepted, but rules 7 and 8 may not hold for them.

@@ -45,6 +45,13 @@ A run uses about 100 MB besides the cache and one row of the source. A global fi
 cells takes about half a minute to sample on four cores. Billions of cells can take hours, since
 rows that don't fit in the cache are read many times.
 
+## Where a source ends
+A rounded step, such as 0.3333, leaves a grid a little short. So under every method:
+- A source is global if the gap from its last column around to its first is at most **1.25 steps**.
+- If its edge is at most **a quarter of a cell** short of a pole, its edge row covers everything up
+  to that pole.
+- Otherwise it ends half a cell past its outer centers, and everything beyond is missing.
+
 ## Averaging
 Use `--method area` to take a fine field to a coarse grid. For a total along a coast, run it with
 `--min-cover 0 --cover FILE`, and add up value × cover × area over the valid results. The covers
@@ -99,11 +106,13 @@ Proved, of sampling:
 - A wrapped column is from zero to the width minus one, and a whole number of turns from where it
   was.
 - The cells that are used for a point are inside the source, and adjacent. The last column is
-  blended with the first only if the gap between them is at most 1.01 steps.
+  blended with the first only if the gap between them is at most 1.25 steps.
 - Those are the cells around the point, to within 1e-5 of a cell. At the source's own pole, its
-  first column is used. The source ends half a cell past its outer centers, give or take 0.011 of a
-  cell. This leaves out a source with a step or a seam under 1e-6 degrees, and a point with an angle
-  beyond 360 degrees, which a rotation shouldn't give.
+  first column is used. The source ends half a cell past its outer centers, give or take 0.001 of a
+  cell, or else at a pole that's within another quarter. This leaves out a source with a step or a
+  seam under 1e-6 degrees, and a point with an angle beyond 360 degrees, which a rotation shouldn't
+  give.
+- A global source that reaches both poles, and has no missing cell, has a value at every point.
 - If one of the four cells around a point is missing, nothing is blended. What's written is an exact
   copy of the nearest valid one of them, or the marker, just as `--fallback` says.
 
@@ -132,7 +141,8 @@ Only tested:
   are checked around both poles.
 - That averaging keeps the total, that cells which touch don't overlap, and that each place belongs
   to the cell that `--method nearest` needs.
-- The 1% of a cell that's allowed at a pole.
+- That averaging a global source that reaches both poles, and has no missing cell, leaves no holes.
+- The 1% of a cell by which a row may pass a pole.
 - Reading the options from their text, their defaults, and the counts that `--stats` prints.
 - That each raster goes to the right file, and finding that TARGET and `--cover` name one file.
 - That `--cover` reads no more blocks, and that either output may be a pipe.

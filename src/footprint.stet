@@ -80,18 +80,17 @@ pub data Overlap { column: Index, area: F64 }
 // once.
 pub fn Footprint.overlaps(self, source: Grid, row: Index, skip: Int, limit: Int) -> List<Overlap> {
   var overlaps = List<Overlap>(), passed = 0
-  for band in source.bands_of(row) {
-    for shape in @shapes {
-      slice = shape.within(band, @touch) else continue
-      for run in source.columns_in(slice.bounds().longitudes) {
-        first = run.columns.first + max(skip - passed, 0)
-        for column in first..min(run.columns.end, first + limit - overlaps.size) {
-          area = slice.area_in(source.longitudes_of(run, column), @touch)
-          overlaps.push(Overlap { column, area })
-        }
-
-        passed += run.columns.size()
+  band = source.band_of(row)
+  for shape in @shapes {
+    slice = shape.within(band, @touch) else continue
+    for run in source.columns_in(slice.bounds().longitudes) {
+      first = run.columns.first + max(skip - passed, 0)
+      for column in first..min(run.columns.end, first + limit - overlaps.size) {
+        area = slice.area_in(source.longitudes_of(run, column), @touch)
+        overlaps.push(Overlap { column, area })
       }
+
+      passed += run.columns.size()
     }
   }
 

@@ -12,9 +12,14 @@ pub type Index = Int where 0 <= it < 1_000_000_000
 pub const ticks_per_cell = 1 << 24
 const half_cell = ticks_per_cell / 2
 
-// A step such as 1/3 is never exact, so a grid may miss 360 or 90 degrees by this much of a cell.
-const slack = 0.01
-const slack_ticks = ticks_per_cell / 100
+// A step such as 1/3 is never exact, so a grid's rows may pass a pole by this much of a cell.
+const overshoot = 0.01
+
+// A source may stop a quarter of a cell short of 360 degrees, or of a pole. These are the most
+// steps from its last column around to its first, and from its edge row's center to the pole. Their
+// last digit is for rounding, which would otherwise decide a tie.
+const widest_seam = 1.250000001
+const farthest_pole = 0.750000001
 
 // `first` is the center of the first cell, and `step` leads from one center to the next.
 pub type Grid {
@@ -39,7 +44,7 @@ pub fn Grid.new(width: Count, height: Count, first: Point, step: Point) -> Grid 
   if not (0.0 < step.longitude <= 360.0) { fail Problem.longitude_step }
   if not (0.0 < step.latitude.abs() <= 180.0) { fail Problem.latitude_step }
 
-  limit = 90.0 + slack * step.latitude.abs()
+  limit = 90.0 + overshoot * step.latitude.abs()
   last_latitude = first.latitude + F64(height - 1) * step.latitude
   if not (first.latitude.abs() <= limit and last_latitude.abs() <= limit) { fail Problem.past_pole }
 
@@ -57,8 +62,19 @@ pub fn Grid.center(self, column: Int, row: Int) -> Point {
   }
 }
 
-// The rim is the outer half of an edge cell, and beside a pole it has the slack too.
-const widest_rim = half_cell + slack_ticks
+// Whether the last column of a source is beside its first.
+fn Grid.has_seam(self) -> Bool {
+  360.0 - F64(@width - 1) * @step.longitude <= widest_seam * @step.longitude
+}
+
+// Whether an edge row of a source goes on to the pole at this latitude.
+fn Grid.reaches(self, pole: F64) -> Bool {
+  -farthest_pole <= (pole - @first.latitude) / @step.latitude <= F64(@height - 1) + farthest_pole
+}
+
+// The rim is the outer half of an edge cell, and up to another quarter on the way to a pole. A few
+// more ticks leave room for rounding.
+const widest_rim = ticks_per_cell / 4 * 3 + 100
 
 pub type Ticks = Int where 0 <= it < ticks_per_cell
 pub type RimTicks = Int where 0 <= it <= widest_rim
@@ -133,21 +149,25 @@ fn Grid.locate_row(self, latitude: F64) -> Span? {
     if result is some(rows) { @is_at_row(rows, latitude) } else { not @covers_row(latitude) }
   }
 
+  claim if latitude.abs() <= 90.0 and @has_pole_toward(latitude) { result is not none }
+
   row = (latitude - @first.latitude) / @step.latitude
   prove if is_precise { row.abs() <= 1e9 }
+  proof pole_is_in_rim(self, latitude)
   ticks = try to_ticks(row)
   last = (@height - 1) * ticks_per_cell
   proof ticks_keep_place(ticks, row, @height)
 
-  // A grid that all but reaches a pole covers it.
-  is_polar = latitude.abs() >= 90.0 - slack * @step.latitude.abs()
-  margin = if is_polar { widest_rim } else { half_cell }
+  pole = if latitude > @first.latitude { 90.0 } else { -90.0 }
+  margin = if @reaches(pole) { widest_rim } else { half_cell }
   if ticks < -margin or ticks > last + margin { return none }
 
   inside = ticks.clamp(0, last)
   spec inside_row = row.clamp(0.0, F64(@height - 1))
   prove if is_precise {
     (in_cells(ticks - inside) - (row - inside_row)).abs() <= 6e-6
+  } by {
+    rim_keeps_place(ticks, row, @height)
   }
 
   prove if is_precise { is_near((ticks - inside).abs(), (row - inside_row).abs()) }
@@ -166,6 +186,8 @@ fn Grid.locate_column(self, east: F64) -> Span? {
   claim if @is_resolvable() and 0.0 <= east <= 360.0 {
     if result is some(columns) { @is_at_column(columns, east) } else { not @covers_column(east) }
   }
+
+  claim if @is_global() and 0.0 <= east <= 360.0 { result is some(columns) and columns.beyond == 0 }
 
   ticks = @ticks_east(east) else return @locate_in_rim(east)
   columns = Span {
@@ -186,6 +208,7 @@ fn Grid.ticks_east(self, degrees: F64) -> Int? {
   spec full_turn = @width * ticks_per_cell
   claim if result is some(ticks) { @is_global() or 0 <= ticks <= full_turn - ticks_per_cell }
   claim if is_precise { (result is none) == @is_in_real_gap(degrees) }
+  claim if @is_global() and 0.0 <= degrees <= 360.0 { result is not none }
   claim if is_precise and result is some(ticks) {
     0 <= ticks <= full_turn
       and @is_among_columns(if ticks == full_turn { 0 } else { ticks }, degrees)
@@ -206,11 +229,11 @@ fn Grid.ticks_east(self, degrees: F64) -> Int? {
   }
 
   // The point is in the gap that leads east from the last column around to the first.
-  gap = 360.0 - extent
-  is_global = gap <= (1.0 + slack) * @step.longitude
-  if not is_global { return none }
+  if not @has_seam() { return none }
 
+  gap = 360.0 - extent
   share = (degrees - extent) / gap
+  proof share_is_bounded(degrees, extent)
   prove if is_precise { gap >= 1e-6 }
   prove if is_precise { 0.0 <= share <= 1.0 + 1e-12 }
   ticks = try to_ticks(share)

@@ -51,10 +51,11 @@ test "a grid that's one column short of global keeps its gap" {
 // A grid of ten columns, whose gap from the last around to the first is this many steps.
 fn with_gap(steps: F64) -> Grid { Grid(10, 1, at(0.0, 0.0), at(360.0 / (9.0 + steps), 1.0)) }
 
-test "a grid is global only if its gap is at most 1.01 steps" {
-  expect with_gap(each(0.5, 1.0, 1.0099)).columns_at(-4.0) is some(Span { before: 9, after: 0, .. })
+test "a grid is global only if its gap is at most 1.25 steps" {
+  expect with_gap(each(0.5, 1.0, 1.1, 1.25)).columns_at(-4.0)
+    is some(Span { before: 9, after: 0, .. })
 
-  regional = with_gap(each(1.0101, 1.1, 1.5, 2.0))
+  regional = with_gap(each(1.250001, 1.5, 2.0))
   (step, last) = (regional.step.longitude, regional.center(9, 0).longitude)
   expect regional.columns_at(last + 0.499 * step) == beside(9, 0.499)
   expect regional.columns_at(each(last + 0.501 * step, -0.501 * step)) is none
@@ -62,7 +63,7 @@ test "a grid is global only if its gap is at most 1.01 steps" {
 }
 
 test "a seam is weighed by its own width, and not by the step" {
-  grid = with_gap(each(0.01, 0.25, 0.6, 1.009))
+  grid = with_gap(each(0.01, 0.25, 0.6, 1.009, 1.25))
   last = grid.center(9, 0).longitude
   eighths = each(1..8)
   expect grid.columns_at(last + (360.0 - last) * F64(eighths) / 8.0)
@@ -93,13 +94,13 @@ test "a global grid with an inexact step has no hole at a pole" {
   grid = Grid(1, 540, at(0.0, -89.833333), at(360.0, 0.333333))
   expect grid.rows_at(90.0) == beside(539, 0.5005385)
   expect grid.rows_at(-90.0) == beside(0, 0.5000015)
-  expect Grid(1, 1, at(0.0, 89.4), at(360.0, 1.0)).rows_at(90.0) is none
+  expect Grid(1, 1, at(0.0, 89.2), at(360.0, 1.0)).rows_at(90.0) is none
 }
 
-test "a source covers a pole only if its edge is within 1% of a cell of it" {
+test "a source covers a pole only if its edge is within a quarter of a cell of it" {
   // One row, whose cell ends `short` of a cell before the north pole or the south one.
   (north, step) = (each(1.0, -1.0), each(2.0, -2.0))
-  for (short, is_covered) in [(0.0, true), (0.009, true), (0.011, false)] {
+  for (short, is_covered) in [(0.0, true), (0.009, true), (0.25, true), (0.250001, false)] {
     grid = Grid(1, 1, at(0.0, north * (89.0 - 2.0 * short)), at(360.0, step))
     expect (grid.rows_at(north * 90.0) is not none) == is_covered
   }
@@ -108,8 +109,16 @@ test "a source covers a pole only if its edge is within 1% of a cell of it" {
   expect Grid(1, 1, at(0.0, north * 88.982), at(360.0, step)).rows_at(north * 89.99)
     == beside(0, 0.504)
 
-  // Away from the pole, the rim is still just half a cell.
-  expect Grid(1, 1, at(0.0, north * 88.9), at(360.0, step)).rows_at(north * 89.91) is none
+  // Where it doesn't lead to a pole, the rim is still just half a cell.
+  expect Grid(1, 1, at(0.0, north * 88.9), at(360.0, step)).rows_at(north * 87.89) is none
+  expect Grid(1, 1, at(0.0, north * 88.4), at(360.0, step)).rows_at(north * 89.41) is none
+}
+
+test "rounding doesn't decide for a source that's just a quarter of a cell short" {
+  height = each(1..200)
+  step = each(0.1, 0.3, 0.07, 0.001)
+  expect Grid(1, height, at(0.0, 90.0 - (F64(height) - 0.25) * step), at(1.0, step)).reaches(90.0)
+  expect Grid(height, 1, at(0.0, 0.0), at(360.0 / (F64(height) + 0.25), step)).has_seam()
 }
 
 test "each center is found in its own cell, despite rounding" {
@@ -210,12 +219,11 @@ test "a seam is shared equally, a real gap is nobody's, and a repeat has no area
     == [(3, 300.0, 360.0), (0, 360.0, 420.0)]
 }
 
-test "an edge row has the slack beside a pole" {
-  // Its cell ends 0.5, 1.5 or 2.5 degrees short of the north pole, and the slack is 1 degree.
+test "an edge row goes on to a pole that's within a quarter of a cell" {
   step = at(1.0, each(100.0, -100.0))
-  expect Grid(1, 1, at(0.0, 39.5), step).bands_of(0) == [between(-10.5, 90.0)]
-  expect Grid(1, 1, at(0.0, 38.5), step).bands_of(0) == [between(89.0, 89.5), between(-11.5, 88.5)]
-  expect Grid(1, 1, at(0.0, 37.5), step).bands_of(0) == [between(-12.5, 87.5)]
+  expect Grid(1, 1, at(0.0, 38.5), step).band_of(0) == between(-11.5, 90.0)
+  expect Grid(1, 1, at(0.0, -15.0), step).band_of(0) == between(-90.0, 35.0)
+  expect Grid(1, 1, at(0.0, 14.5), step).band_of(0) == between(-35.5, 64.5)
 }
 
 // The cells whose areas have this point, each as its column and row.
@@ -223,10 +231,11 @@ fn Grid.owners(self, point: Point) -> List<(Int, Int)> {
   var owners = List<(Int, Int)>()
   rows = @rows_in(Interval.around(point.latitude, 1.0))
   for row in rows.first..rows.end {
-    for band in @bands_of(row).filter(band => band.low < point.latitude < band.high) {
-      for (column, west, east) in @borders_in(point.longitude - 1.0, point.longitude + 1.0) {
-        if west < point.longitude < east { owners.push((column, row)) }
-      }
+    band = @band_of(row)
+    if not (band.low < point.latitude < band.high) { continue }
+
+    for (column, west, east) in @borders_in(point.longitude - 1.0, point.longitude + 1.0) {
+      if west < point.longitude < east { owners.push((column, row)) }
     }
   }
 
@@ -237,8 +246,8 @@ fn Span.nearer(self) -> Int {
   if @ticks < 1 << 23 { @before } else { @after }
 }
 
-type Gap = Int where -300 <= it <= 300       // in hundredths of a cell
-type Shortfall = Int where -500 <= it <= 30  // in thousandths of a cell
+type Gap = Int where -300 <= it <= 300        // in hundredths of a cell
+type Shortfall = Int where -500 <= it <= 300  // in thousandths of a cell
 
 test "each place belongs to the nearest cell that locate finds, and to no other" (
   west: i8,

@@ -6,34 +6,22 @@ part of grid
 pub fn Grid.bounds(self, column: Int, row: Int) -> Bounds {
   // Many turns to the east, a longitude would have too few digits left for half a step.
   longitude = @center(column, row).longitude.floor_mod(360.0)
-  Bounds {
-    longitudes: Interval.around(longitude, @step.longitude),
-    latitudes: @around_row(row, 1.0),
-  }
+  Bounds { longitudes: Interval.around(longitude, @step.longitude), latitudes: @around_row(row) }
 }
 
-// A band that's `cells` high. Unlike `center`, this leaves a row that passes a pole where it is.
-fn Grid.around_row(self, row: Int, cells: F64) -> Interval {
+// Unlike `center`, this leaves a row that passes a pole where it is.
+fn Grid.around_row(self, row: Int) -> Interval {
   center = @first.latitude + F64(row) * @step.latitude
-  Interval.around(center, cells * @step.latitude.abs()).within(pole_to_pole)
+  Interval.around(center, @step.latitude.abs()).within(pole_to_pole)
 }
 
-// The latitudes that belong to a source's row. There's more than one band if the row is at the edge
-// and the slack beside a pole doesn't quite join it.
-pub fn Grid.bands_of(self, row: Index) -> List<Interval> {
-  var own = @around_row(row, 1.0), bands = List<Interval>()
-  rim = @around_row(row, 1.0 + 2.0 * slack)
-  polar = 90.0 - slack * @step.latitude.abs()
+// The latitudes that belong to a source's row.
+pub fn Grid.band_of(self, row: Index) -> Interval {
+  var band = @around_row(row)
   (southmost, northmost) = if @step.latitude > 0.0 { (0, @height - 1) } else { (@height - 1, 0) }
-  if row == northmost and rim.high > polar {
-    if own.high >= polar { own.high = rim.high } else { bands.push(Interval { ..rim, low: polar }) }
-  }
-
-  if row == southmost and rim.low < -polar {
-    if own.low <= -polar { own.low = rim.low } else { bands.push(Interval { ..rim, high: -polar }) }
-  }
-
-  bands + [own]
+  if row == southmost and @reaches(-90.0) { band.low = -90.0 }
+  if row == northmost and @reaches(90.0) { band.high = 90.0 }
+  band
 }
 
 // `end` is one past the last.
@@ -43,12 +31,13 @@ pub fn Indexes.size(self) -> Int { @end - @first }
 
 // The source's rows that may have some of these latitudes.
 pub fn Grid.rows_in(self, latitudes: Interval) -> Indexes {
-  from = (latitudes.low - @first.latitude) / @step.latitude
-  to = (latitudes.high - @first.latitude) / @step.latitude
-  if max(from, to) < -0.5 - slack or min(from, to) > F64(@height) - 0.5 + slack {
+  owned = @band_of(0).joined(@band_of(@height - 1))
+  if latitudes.high < owned.low or latitudes.low > owned.high {
     return Indexes { first: 0, end: 0 }
   }
 
+  from = (latitudes.low - @first.latitude) / @step.latitude
+  to = (latitudes.high - @first.latitude) / @step.latitude
   nearest_indexes(min(from, to), max(from, to), @height)
 }
 
@@ -90,7 +79,6 @@ fn Grid.western_border(self, column: Int) -> F64 {
   if 0 < column < @width { return min((F64(column) - 0.5) * @step.longitude, 360.0) }
 
   extent = F64(@width - 1) * @step.longitude
-  gap = max(360.0 - extent, 0.0)
-  rim = if gap <= (1.0 + slack) * @step.longitude { gap / 2.0 } else { @step.longitude / 2.0 }
+  rim = if @has_seam() { max(360.0 - extent, 0.0) / 2.0 } else { @step.longitude / 2.0 }
   if column == 0 { -rim } else { min(extent + rim, 360.0) }
 }

@@ -104,6 +104,50 @@ proof fn ticks_keep_place(ticks: Int, cells: F64, count: Count) {
 
   claim if is_rounded and ticks < -half_cell { cells < -0.499 }
   claim if is_rounded and ticks > last + half_cell { cells > F64(count) - 0.501 }
-  claim if is_rounded and ticks >= -half_cell - slack_ticks { cells >= -0.511 }
-  claim if is_rounded and ticks <= last + half_cell + slack_ticks { cells <= F64(count) - 0.489 }
+  claim if is_rounded and ticks >= -half_cell { cells >= -0.501 }
+  claim if is_rounded and ticks <= last + half_cell { cells <= F64(count - 1) + 0.501 }
+  claim if is_rounded and ticks >= -widest_rim { cells >= -0.751 }
+  claim if is_rounded and ticks <= last + widest_rim { cells <= F64(count - 1) + 0.751 }
+}
+
+// So what's left over in the rim matches too.
+proof fn rim_keeps_place(ticks: Int, cells: F64, count: Count) {
+  require cells.abs() <= 1e9, ticks.abs() <= 1 << 55, (in_cells(ticks) - cells).abs() <= 1e-6
+
+  spec inside = ticks.clamp(0, (count - 1) * ticks_per_cell)
+  spec inside_cells = cells.clamp(0.0, F64(count - 1))
+  claim (in_cells(ticks - inside) - (cells - inside_cells)).abs() <= 6e-6 by {
+    cases ticks < 0
+    cases ticks > (count - 1) * ticks_per_cell
+  }
+}
+
+// A latitude that's on the way to a pole that the grid has is no farther out than that pole.
+proof fn pole_is_in_rim(grid: Grid, latitude: F64) {
+  spec is_on_the_way = latitude.abs() <= 90.0 and grid.has_pole_toward(latitude)
+  spec row = (latitude - grid.first.latitude) / grid.step.latitude
+  claim if is_on_the_way {
+    to_ticks(row) is some(ticks)
+      and -widest_rim <= ticks <= (grid.height - 1) * ticks_per_cell + widest_rim
+  }
+
+  spec pole = if latitude > grid.first.latitude { 90.0 } else { -90.0 }
+  division_keeps_order(
+    latitude - grid.first.latitude,
+    pole - grid.first.latitude,
+    grid.step.latitude,
+  )
+  prove if is_on_the_way { -0.750000001 <= row <= F64(grid.height - 1) + 0.750000001 }
+}
+
+proof fn division_keeps_order(part: F64, whole: F64, step: F64) {
+  claim if 0.0 < step.abs() <= 180.0
+      and (0.0 <= part <= whole <= 200.0 or -200.0 <= whole <= part <= 0.0) {
+    0.0 <= part / step <= whole / step or whole / step <= part / step <= 0.0
+  }
+}
+
+// However narrow a seam is, dividing by its width doesn't overflow.
+proof fn share_is_bounded(degrees: F64, extent: F64) {
+  claim if 0.0 <= extent < degrees <= 360.0 { 0.0 <= (degrees - extent) / (360.0 - extent) <= 2.0 }
 }

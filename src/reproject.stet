@@ -319,5 +319,16 @@ pub proof fn whole_sphere_has_no_holes(
     every row in 0..header.grid.height { header.cell_in(contents, column, row) is not none }
   }
 
-  claim sampler.value_at(contents, header, header.grid.locate(point)) is not none
+  claim if header.grid.locate(point) returns at {
+    sampler.value_at(contents, header, at) is not none
+  }
+
+  if header.grid.locate(point) returns at {
+    prove at is some(position) and position.columns.beyond == 0
+    if at is some(position) {
+      spec neighbors = neighbors_in(contents, header, position)
+      prove every cell in neighbors.cells { cell is not none }
+      sampling.valid_cells_give_a_value(neighbors, sampler.method, sampler.fallback)
+    }
+  }
 }

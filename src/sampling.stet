@@ -91,6 +91,13 @@ fn Neighbors.least_squared_distance(self) -> Int {
   )
 }
 
+// Even at the far end of a pole's rim, one of the cells is less than a cell away.
+pub proof fn valid_cells_give_a_value(neighbors: Neighbors, method: Method, fallback: Fallback) {
+  require not has_missing(neighbors), neighbors.across >= 0
+
+  claim sample(neighbors, method, fallback) is not none
+}
+
 spec fn has_missing(neighbors: Neighbors) -> Bool {
   any cell in neighbors.cells { cell is none }
 }
