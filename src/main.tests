@@ -607,6 +607,36 @@ test "whenever the disk fails, each output is old or new, and a new target has i
   })
 }
 
+// Writes two sources, whose means and covers both differ under `one_mean`.
+fn write_rival_sources() {
+  layout = Grid(2, 1, at(0.0, 0.0), at(4.0, 4.0))
+  write_file("ones", raster_of(layout, [1.0, 1.0]))
+  write_file("two", raster_of(layout, [2.0, marker]))
+}
+
+const one_mean = "{unrotated} --size 1x1 --first 2,0 --step 8,4 --method area --min-cover 0"
+
+test "a run that comes just after another's covers are in place doesn't mix their files"
+    with scenarios {
+  with_globe(() => {
+    write_rival_sources()
+    (first, second) = sim.pause_at_file_operation(
+      each(1..=60),
+      1m,
+      () => run_command("ones mean --cover cover {one_mean}"),
+      _ => if read_file_bytes("cover") is not none {
+        run_command("two mean --cover cover {one_mean}")
+      } else {
+        CommandResult {}
+      },
+    )
+
+    expect first.exit_code == 0
+    pair = (cells_in("mean")[0], cells_in("cover")[0])
+    expect pair == (1.0, 1.0) or (pair == (2.0, 0.5) and second?.exit_code == 0)
+  })
+}
+
 test "a source that's rewritten in place during a run never gives a mix" with scenarios {
   with_globe(() => {
     write_file("out", "earlier")
