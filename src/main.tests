@@ -4,7 +4,8 @@ import file_details
 import sim
 import tasks
 import server/scenarios {
-  CommandResult, check_all_or_nothing, main_host, read_file_bytes, run_command, write_file,
+  CommandResult, check_all_or_nothing, check_concurrent, main_host, read_file_bytes, run_command,
+  write_file,
 }
 import ./grid { Grid }
 import ./model { Case, target_first, target_step }
@@ -634,6 +635,47 @@ test "a run that comes just after another's covers are in place doesn't mix thei
     expect first.exit_code == 0
     pair = (cells_in("mean")[0], cells_in("cover")[0])
     expect pair == (1.0, 1.0) or (pair == (2.0, 0.5) and second?.exit_code == 0)
+  })
+}
+
+test "however two runs overlap, their files are as if one came after the other" with scenarios {
+  with_globe(() => {
+    write_rival_sources()
+    for file in each(List<Text>(), ["mean"], ["cover"], ["mean", "cover"]) {
+      write_file(file, "earlier")
+    }
+
+    main_host().edit_disk(disk => {
+      with Fs, Disk, FileInfo, FileControl = edit disk { file_details.make_symlink("mean", "soft") }
+    })
+
+    check_concurrent(
+      "ones mean --cover cover {one_mean}",
+      "two {each("mean", "soft")} --cover cover {one_mean}",
+      busy: ["busy"],
+    )
+  })
+}
+
+test "runs with different outputs in one folder don't hold each other up" with scenarios {
+  with_globe(() => {
+    write_rival_sources()
+    operation = each(1..=80)
+    (first, second) = sim.pause_at_file_operation(
+      operation,
+      1m,
+      () => run_command("ones mean --cover cover {one_mean}"),
+      _ => {
+        start = Clock.monotonic()
+        expect run_command("two other_mean --cover other_cover {one_mean}") == CommandResult {}
+        expect Clock.monotonic() - start < 1s
+        expect (cells_in("other_mean"), cells_in("other_cover")) == ([2.0], [0.5])
+      },
+    )
+
+    if operation == 80 { expect second is none }  // So no operation was left out.
+    expect first == CommandResult {}
+    expect (cells_in("mean"), cells_in("cover")) == ([1.0], [1.0])
   })
 }
 
