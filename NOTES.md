@@ -20,6 +20,8 @@ None.
 9. Asking for the cover with `--cover` doesn't change a bit of TARGET.
 10. The file that `--cover` writes has the very bytes that `--method cover` gives, under any budget.
 11. A global source with no missing cell, that reaches both poles, never gives a missing result.
+12. When overlapping runs with the same TARGET and FILE all exit with 0, the two files belong
+    together.
 
 ## Other rules
 - Only a global source has its last column blended with its first. A source may repeat columns past
@@ -60,6 +62,9 @@ None.
 - Each output is replaced whole, once every cell is worked out, and the cover's goes first. So a
   failure, a signal or a kill while TARGET is being put in place leaves the new cover beside the old
   TARGET, and the run doesn't exit with 0.
+- A run with `--cover` has TARGET's file to itself, by any name and from start to end. If another
+  run is writing that file too, even without `--cover`, the later one says that it's busy, exits
+  with 1 and changes neither file. Two runs without `--cover` both succeed, and the last to end wins.
 - `--cover` reads no more blocks and adds little time. `--min-cover` doesn't affect its file, and
   `--stats` counts only TARGET's cells.
 - The target has the source's marker. A blend, a mean or a cover that happens to equal it is moved

@@ -56,7 +56,8 @@ A rounded step, such as 0.3333, leaves a grid a little short. So under every met
 Use `--method area` to take a fine field to a coarse grid. For a total along a coast, run it with
 `--min-cover 0 --cover FILE`, and add up value × cover × area over the valid results. The covers
 come from the same pass, so they add little time and no reads. FILE is replaced just before TARGET,
-so only count on the two belonging together if the run exits with 0.
+so only count on the two belonging together if the run exits with 0. If two such runs have the
+same TARGET at once, the later one exits with 1 and changes neither file.
 
 Under a tilted pole, taking 3600x1800 cells to 360x180 takes about a second on four cores, and to
 another 3600x1800 about 20 seconds. With no tilt, it's over ten times quicker.
@@ -146,6 +147,8 @@ Only tested:
 - Reading the options from their text, their defaults, and the counts that `--stats` prints.
 - That each raster goes to the right file, and finding that TARGET and `--cover` name one file.
 - That `--cover` reads no more blocks, and that either output may be a pipe.
+- Two runs at once leave the two files of one run that succeeded, and runs with other outputs don't
+  hold each other up.
 - That a valid run succeeds. The proofs say nothing of what a run that panics would have given.
 - A signal stops a run, and its unfinished output is removed. All that's proved is that a run checks
   for one before it reads each block.

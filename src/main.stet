@@ -57,7 +57,7 @@ fn convert(
   proved require job.also_cover == (cover_path is not none)
 
   // Only the target and the cover are written, and only once they're known not to be the source.
-  claim never uses files except [files.read, io.save_or_print]
+  claim never uses files except [files.read, io.save_or_print, outputs.save_in_turn]
   claim before io.save_or_print(out, _) {
     (identical(out, some(target_path)) or identical(out, cover_path))
       and any io.is_same_file(first, second) returned same {
@@ -65,9 +65,21 @@ fn convert(
       }
   }
 
+  claim before outputs.save_in_turn(out, _) {
+    identical(out, target_path) and any io.is_same_file(first, second) returned same {
+      identical(first, source_path) and identical(second, out) and not same
+    }
+  }
+
   // Nothing is written if one output would spoil the other.
   claim before io.save_or_print(_, _) {
     cover_path is none or any outputs.collide(first, second) returned collides {
+      identical(first, target_path) and identical(some(second), cover_path) and not collides
+    }
+  }
+
+  claim before outputs.save_in_turn(_, _) {
+    any outputs.collide(first, second) returned collides {
       identical(first, target_path) and identical(some(second), cover_path) and not collides
     }
   }

@@ -66,3 +66,18 @@ for grid, ends_when_closed in [(SMALL, [-signal.SIGPIPE, 1]), (LARGE, [-signal.S
 
 for pipe in ["/dev/stdout", "/dev/fd/1"]:
     check_keeps_file(f"/dev/stdout {SMALL} --method area --cover {pipe}", [2])
+
+# Standard output is written to, and not replaced, even if it's a file that's named by a link.
+area = f"{SMALL} --method area"
+os.symlink("/dev/stdout", "link_to_output")
+for target in ["/dev/stdout", "link_to_output"]:
+    with open("redirected", "w+b") as file:
+        assert run(f"{target} {area} --cover kept", file).returncode == 0, target
+        file.seek(0)
+        assert file.read() == output_of(f"/dev/stdout {area}"), target
+
+# A file keeps its mode, and a name that ends in a slash isn't a file's.
+kept.chmod(0o640)
+output_of(f"kept {area} --cover /dev/null")
+assert kept.stat().st_mode & 0o777 == 0o640
+check_keeps_file(f"absent/ {area} --cover kept", [1])
