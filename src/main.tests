@@ -139,6 +139,23 @@ test "a place that the source repeats counts once" with scenarios {
   })
 }
 
+test "a masked repeat of a column doesn't hide the valid one" with scenarios {
+  with_globe(() => {
+    cells: List<F32> = [1.0, 2.0, 3.0, 4.0, marker]
+    write_file("in", raster_of(Grid(5, 1, at(0.0, 0.0), at(90.0, 10.0)), cells))
+    expect value_at("350,0", "--method nearest --fallback {each("nearest", "missing")}") == 1.0
+    expect cells_from("{unrotated} --size 1x1 --first 350,0 --step 10,10 --method cover") == [1.0]
+
+    layout = Grid(4, 1, at(0.0, 0.0), at(120.0, 4.0))
+    write_file("in", raster_of(layout, [8.0, 10.0, 12.0, marker]))
+    expect cells_from("{unrotated} --size 4x1 --first 240,0 --step 30,4 --fallback missing")
+      == [12.0, 11.0, 10.0, 9.0]
+
+    write_file("in", raster_of(layout, [marker, 10.0, 12.0, 8.0]))
+    expect cells_from("{unrotated} --size 1x1 --first 60,0 --step 60,4 --method area") == [9.0]
+  })
+}
+
 test "--min-cover is the cover that a mean needs, which --method cover writes" with scenarios {
   with_globe(() => {
     cells: List<F32> = [8.0, 12.0, marker, 3.0, 40.0]
