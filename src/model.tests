@@ -9,6 +9,9 @@ pub table Region  | west: F64 | south: F64 | east_step: F64 | north_step: F64 | 
   globe_from_zero | 0.0       | 90.0       | 45.0           | -36.0           | true
   narrow_seam     | -20.0     | -75.0      | 49.0           | 30.0            | true
   overlapping     | 300.0     | 75.0       | 55.0           | -30.0           | true
+  repeats_early   | -180.0    | -75.0      | 49.7           | 30.0            | true
+  repeats_late    | 0.0       | -75.0      | 53.3           | 30.0            | true
+  repeats_twice   | -90.0     | -75.0      | 121.0          | 30.0            | true
   rounded         | -150.0    | -70.0      | 44.0           | 28.5            | true
   short_of_poles  | 10.0      | 68.0       | 43.7           | -27.3           | true
   arctic          | 110.0     | -23.0      | 20.0           | 20.0            | false
@@ -47,8 +50,21 @@ pub fn Case.marker_value(self) -> F32 {
 }
 
 // About a quarter of the cells are missing, and the others all differ.
-fn Case.value(self, index: Int) -> F64? {
+fn Case.stored(self, index: Int) -> F64? {
   if @cells[index] % 4 == 1 { none } else { F64(@cells[index]) + F64(index) / 64.0 }
+}
+
+// A missing cell has the value of the first valid one in its row that's 360 degrees away.
+fn Case.value(self, index: Int) -> F64? {
+  if @stored(index) is some(own) { return own }
+
+  (step, first) = (@region.east_step, index - index % width)
+  for other in first..first + width {
+    is_repeat = (F64((other - index).abs()) * step - 360.0).abs() <= step / 4.0
+    if is_repeat and @stored(other) is some(repeated) { return repeated }
+  }
+
+  none
 }
 
 fn Case.header(self, size: (Int, Int), first: (F64, F64), step: (F64, F64)) -> List<u8> {
@@ -64,7 +80,7 @@ pub fn Case.source_file(self) -> List<u8> {
   var bytes = @header((width, height), first, (@region.east_step, @region.north_step))
   missing = [@marker_value(), F32.nan(), F32.infinity(), -F32.infinity()]
   for index in 0..width * height {
-    cell = if @value(index) is some(value) { F32(value) } else { missing[index % 4] }
+    cell = if @stored(index) is some(value) { F32(value) } else { missing[index % 4] }
     bytes.put_le32(cell.bits())
   }
 
@@ -234,14 +250,14 @@ pub fn Case.whole_source(self) -> Sums {
   for index in 0..width * height {
     value = @value(index) else continue
     column = index % width
-    degrees = if 0 < column < width - 1 or not @region.is_global {
+    degrees = if gap < 0.0 {
+      // Only the first 360 degrees count.
+      [from, to] = arrays.map([-0.5, 0.5], half => ((F64(column) + half) * step).clamp(0.0, 360.0))
+      to - from
+    } else if 0 < column < width - 1 or not @region.is_global {
       step
-    } else if gap >= 0.0 {
-      (step + gap) / 2.0
-    } else if column == 0 {
-      step / 2.0
     } else {
-      step / 2.0 + gap
+      (step + gap) / 2.0
     }
 
     sines = [index / width, index / width + 1].map(border => {
