@@ -1,7 +1,9 @@
 # Notes
 
 ## Open questions about the spec
-None.
+- **Does a value pass along a chain of repeats, in a source that goes around more than twice?** It
+  doesn't. A missing cell only looks 360 degrees to each side, at what the file holds there, so a
+  valid cell that's 720 degrees away isn't used.
 
 ## Rules that must always hold
 1. Rotating a cell center and rotating it back returns it to within 1e-9 degrees of arc.
@@ -29,6 +31,7 @@ None.
 - A source covers half a cell beyond its outer centers, or on to a pole that it reaches. In that
   rim, only the edge cells are used, and nothing is blended across a pole. A source that isn't
   global reaches a pole only in its own longitudes.
+- A missing cell that has a repeat's value is a valid cell in every rule here.
 - The limits of 1.25 steps and a quarter of a cell may be passed by 1e-9 of a cell, so that rounding
   doesn't decide a tie.
 - To allow for an inexact step, a grid's rows may pass a pole by 1% of a cell. A target's row that

@@ -45,12 +45,16 @@ A run uses about 100 MB besides the cache and one row of the source. A global fi
 cells takes about half a minute to sample on four cores. Billions of cells can take hours, since
 rows that don't fit in the cache are read many times.
 
-## Where a source ends
+## Where a source ends, or repeats itself
 A rounded step, such as 0.3333, leaves a grid a little short. So under every method:
 - A source is global if the gap from its last column around to its first is at most **1.25 steps**.
 - If its edge is at most **a quarter of a cell** short of a pole, its edge row covers everything up
   to that pole.
 - Otherwise it ends half a cell past its outer centers, and everything beyond is missing.
+
+Two columns are repeats if their centers are 360 degrees apart, to within **a quarter of a step**. A
+missing cell counts as valid if its repeat in that row is, and has that value, or the earlier one's
+if two are valid. Valid cells keep their own values, and each place counts once in a mean.
 
 ## Averaging
 Use `--method area` to take a fine field to a coarse grid. For a total along a coast, run it with
@@ -94,7 +98,8 @@ Proved, of a whole run:
   `--method cover` gives, under any budget and any `--min-cover`.
 - Only TARGET and the file that `--cover` names are saved, and only after the system has said that
   neither is SOURCE. Nothing is saved if the two are found to be one file.
-- A cell is read as missing exactly when it's the marker, a NaN or an infinity.
+- A stored cell is missing exactly when it's the marker, a NaN or an infinity. Such a cell is read as
+  its earlier valid repeat, or else its later one, and any other as itself.
 - The marker is written exactly when a result is missing, and any other result reads back as valid.
 
 Proved, of the cache:

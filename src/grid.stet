@@ -15,11 +15,12 @@ const half_cell = ticks_per_cell / 2
 // A step such as 1/3 is never exact, so a grid's rows may pass a pole by this much of a cell.
 const overshoot = 0.01
 
-// A source may stop a quarter of a cell short of 360 degrees, or of a pole. These are the most
-// steps from its last column around to its first, and from its edge row's center to the pole. Their
-// last digit is for rounding, which would otherwise decide a tie.
+// A source may miss 360 degrees, or a pole, by a quarter of a cell. These are the most steps from
+// its last column around to its first, from its edge row's center to the pole, and from a column to
+// its repeat. Their last digit is for rounding, which would otherwise decide a tie.
 const widest_seam = 1.250000001
 const farthest_pole = 0.750000001
+const farthest_repeat = 0.250000001
 
 // `first` is the center of the first cell, and `step` leads from one center to the next.
 pub type Grid {
@@ -70,6 +71,19 @@ fn Grid.has_seam(self) -> Bool {
 // Whether an edge row of a source goes on to the pole at this latitude.
 fn Grid.reaches(self, pole: F64) -> Bool {
   -farthest_pole <= (pole - @first.latitude) / @step.latitude <= F64(@height - 1) + farthest_pole
+}
+
+// How many columns it is from one to its repeat, whose center is 360 degrees away to within a
+// quarter of a step. Returns none if the source has no repeats.
+pub fn Grid.repeat_distance(self) -> Count? {
+  claim if result is some(apart) { apart < @width and @is_a_turn(apart) }
+  claim every apart in 1..@width {
+    if @is_a_turn(apart) { result == apart }
+  }
+
+  turn = 360.0 / @step.longitude
+  apart = try Count.of(try turn.round().to_int())
+  if apart < @width and (F64(apart) - turn).abs() <= farthest_repeat { apart } else { none }
 }
 
 // The rim is the outer half of an edge cell, and up to another quarter on the way to a pole. A few

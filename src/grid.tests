@@ -77,6 +77,16 @@ test "the last center of a very wide regional grid needs no other column" {
   expect grid.columns_at(grid.center(last, 0).longitude) == on(last)
 }
 
+test "two columns are repeats if they're 360 degrees apart, to within a quarter of a step" {
+  for (columns, apart) in [(6.0, 6), (5.75, 6), (6.25, 6), (1.0, 1), (1.25, 1)] {
+    expect Grid(each(7, 20), 1, at(0.0, 0.0), at(360.0 / columns, 1.0)).repeat_distance() == apart
+  }
+
+  for columns in [5.749999, 6.250001, 7.0, 1e300] {
+    expect Grid(7, 1, at(0.0, 0.0), at(360.0 / columns, 1.0)).repeat_distance() is none
+  }
+}
+
 test "rows may run from north to south, and never wrap" {
   grid = Grid(1, 3, at(0.0, 60.0), at(10.0, -10.0))
   expect grid.rows_at(45.0) == halfway(1, 2)

@@ -11,8 +11,12 @@ spec fn Grid.is_resolvable(self) -> Bool {
 spec fn Grid.extent(self) -> F64 { F64(@width - 1) * @step.longitude }
 spec fn Grid.gap(self) -> F64 { 360.0 - @extent() }
 
-// In these two, the last digit is for rounding, which would otherwise decide a tie.
+// In these three, the last digit is for rounding, which would otherwise decide a tie.
 spec fn Grid.is_global(self) -> Bool { @gap() <= 1.250000001 * @step.longitude }
+
+spec fn Grid.is_a_turn(self, columns: Count) -> Bool {
+  (F64(columns) - 360.0 / @step.longitude).abs() <= 0.250000001
+}
 
 spec fn Grid.has_pole(self, pole: F64) -> Bool {
   -0.750000001 <= (pole - @first.latitude) / @step.latitude <= F64(@height - 1) + 0.750000001

@@ -57,6 +57,16 @@ test "the marker, a NaN and an infinity are all missing" {
   expect decode_cell(F32(-999.0).bits(), F32.nan()) == -999.0
 }
 
+test "a missing cell takes its earlier repeat's value, or else its later one's" {
+  step = Point { longitude: 360.0, latitude: 1.0 }
+  header = Header { ..example(), grid: Grid(7, 1, example().grid.first, step) }
+  row = encode_cells([none, 1.0, 2.0, none, 3.0, none, none], header.marker)
+
+  // The last cell is two turns from the 3.
+  expect List.filled_by(7, column => header.cell(row, column))
+    == [1.0, 1.0, 2.0, 2.0, 3.0, 3.0, none]
+}
+
 test "a cell reads back as it was written" (cell: F32?, marker: F32) {
   if cell is some(value) and (value == marker or not value.is_finite()) { return }
   expect decode_cell(encode_cell(cell, marker), marker) == cell

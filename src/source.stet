@@ -104,9 +104,8 @@ fn Source.cell(edit self, column: Index, row: Index) -> F32? {
 
   block = @blocks.index_of(row)
   slot = @cache.find_index(block) else @load(block)
-  offset = (row - @blocks.rows_of(block).first) * @header.row_size() + column * raster.cell_size
-  bits = @cache.value(slot).le32(offset) else panic("a block holds all of its rows")
-  raster.decode_cell(bits, @header.marker)
+  start = (row - @blocks.rows_of(block).first) * @header.row_size()
+  @header.cell(@cache.value(slot)[start..start + @header.row_size()], column)
 }
 
 // Brings a row into the cache, where it stays until the next read.

@@ -133,15 +133,7 @@ fn Progress.advanced(
       }
     }
 
-    prove every contents: List<u8> {
-      if batch.source.has_row(contents, row, bytes) and overlap.column < batch.source.grid.width {
-        bytes.le32(4 * overlap.column)
-          == contents.le32(52 + 4 * (row * batch.source.grid.width + overlap.column))
-      }
-    }
-
-    bits = bytes.le32(overlap.column * raster.cell_size) else panic("a row has every column")
-    tally.add(raster.decode_cell(bits, batch.source.marker), overlap.area)
+    tally.add(batch.source.cell(bytes, overlap.column), overlap.area)
   }
 
   if overlaps.size < limit {
