@@ -16,8 +16,8 @@ const marker: F32 = -999.0
 
 fn at(longitude: F64, latitude: F64) -> Point { Point { longitude, latitude } }
 
-fn raster_of(layout: Grid, cells: [F32]) -> List<u8> {
-  var bytes = Header { grid: layout, marker }.encode()
+fn raster_of(layout: Grid, cells: [F32], missing: F32 = marker) -> List<u8> {
+  var bytes = Header { grid: layout, marker: missing }.encode()
   for cell in cells { bytes.put_le32(cell.bits()) }
   bytes
 }
@@ -273,14 +273,25 @@ test "with no rotation, averaging onto the same grid gives the same file" with s
   })
 }
 
-test "a mean or a cover that equals the marker is moved up" with scenarios {
+test "a mean that equals the marker is moved up, but a cover isn't" with scenarios {
   with_globe(() => {
     var source = Header { grid: Grid(2, 1, at(0.0, 0.0), at(2.0, 2.0)), marker: 0.0 }.encode()
     for cell in [F32(-1.0), 1.0] { source.put_le32(cell.bits()) }
     write_file("in", source)
     target = "{unrotated} --size 2x1 --first 1,0 --step 4,2"
     expect cells_from("{target} --method area") == [F32.from_bits(1), 0.0]
-    expect cells_from("{target} --method cover") == [1.0, F32.from_bits(1)]
+    expect cells_from("{target} --method cover") == [1.0, 0.0]
+  })
+}
+
+test "a marker that a cover could equal doesn't change the covers" with scenarios {
+  with_globe(() => {
+    missing = each(F32(0.0), 0.5, 1.0)
+    write_file("in", raster_of(Grid(2, 1, at(0.0, 0.0), at(4.0, 4.0)), [8.0, missing], missing))
+    _ = cells_from("{unrotated} --size 2x1 --first 2,0 --step 8,4 --method cover")
+    expect read_file_bytes("out")
+      == raster_of(Grid(2, 1, at(2.0, 0.0), at(8.0, 4.0)), [0.5, 0.0], 2.0)
+    expect cells_from("{unrotated} --size 1x1 --first 0,0 --step 4,4 --method cover") == [1.0]
   })
 }
 
@@ -291,6 +302,10 @@ fn coast(missing: F32) -> List<u8> {
 }
 
 const coast_means = "--pole 180,90 --size 4x1 --first 5,0 --step 8,4 --method area"
+
+fn coast_raster(missing: F32, cells: [F32]) -> List<u8> {
+  raster_of(Grid(4, 1, at(5.0, 0.0), at(8.0, 4.0)), cells, missing)
+}
 
 test "--cover replaces its file with every cell's cover, whatever --min-cover is" with scenarios {
   with_globe(() => {
@@ -307,7 +322,8 @@ test "with --cover, --stats counts only the target's missing cells" with scenari
     write_file("in", coast(0.0))
     expect run_command("in out --to rotated {coast_means} --cover cover --stats")
       == CommandResult { stderr: "cells: 4, missing: 4, blocks read: 1\n" }
-    expect cells_in("cover") == [0.625, 0.875, 0.125, F32.from_bits(1)]
+    expect read_file_bytes("out") == coast_raster(0.0, [0.0; 4])
+    expect read_file_bytes("cover") == coast_raster(2.0, [0.625, 0.875, 0.125, 0.0])
   })
 }
 
