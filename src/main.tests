@@ -327,6 +327,22 @@ test "with --cover, --stats counts only the target's missing cells" with scenari
   })
 }
 
+test "with any marker, the covers are the same, and none reads as missing" (drawn: F32, eighths: i8)
+    with scenarios {
+  with_globe(() => {
+    for missing in [drawn, F32(eighths % 10) / 8.0, -0.0, 1.0, F32.nan()] {
+      if missing == 8.0 or missing == 13.0 or missing == 15.0 { continue }  // The coast has these.
+
+      write_file("in", coast(missing))
+      _ = cells_from("--to rotated {coast_means} --cover cover")
+      expect read_file_bytes("out") == coast_raster(missing, [missing; 4])
+
+      covers_marker: F32 = if 0.0 <= missing <= 1.0 { 2.0 } else { missing }
+      expect read_file_bytes("cover") == coast_raster(covers_marker, [0.625, 0.875, 0.125, 0.0])
+    }
+  })
+}
+
 test "--cover works under a tilted pole, with two rows of cache" with scenarios {
   with_globe(() => {
     write_file("in", raster_of(Grid(3, 1, at(0.0, 0.0), at(2.0, 15.0)), [10.0, marker, 14.0]))

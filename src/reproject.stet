@@ -244,6 +244,7 @@ spec fn Job.is_piece(
           :over_area(measure) => any cells: List<F32?> {
             @batch(header, first, bytes.size / 4).gives(contents, measure, cells)
               and are_written(cells, header.marker, bytes)
+              and (measure != :cover or are_shares(bytes))
           }
         }
       }
@@ -254,6 +255,12 @@ spec fn Job.is_piece(
 spec fn are_written(cells: [F32?], marker: F32, bytes: [u8]) -> Bool {
   bytes.size == 4 * cells.size
     and every offset, cell in cells { bytes.le32(4 * offset) == raster.encode_cell(cell, marker) }
+}
+
+spec fn are_shares(bytes: [u8]) -> Bool {
+  every offset in 0..bytes.size / 4 {
+    bytes.le32(4 * offset) is some(bits) and 0.0 <= F32.from_bits(bits) <= 1.0
+  }
 }
 
 // Where the center of a target cell is in the source. Cells are numbered row by row.
