@@ -24,6 +24,7 @@
 11. A global source with no missing cell, that reaches both poles, never gives a missing result.
 12. When overlapping runs with the same TARGET and FILE all exit with 0, the two files belong
     together.
+13. Every written cover is from 0 to 1, whatever the marker.
 
 ## Other rules
 - Only a global source has its last column blended with its first. A source may repeat columns past
@@ -70,8 +71,7 @@
   with 1 and changes neither file. Two runs without `--cover` both succeed, and the last to end wins.
 - `--cover` reads no more blocks and adds little time. `--min-cover` doesn't affect its file, and
   `--stats` counts only TARGET's cells.
-- The target has the source's marker. A blend, a mean or a cover that happens to equal it is moved
-  up to the next float.
+- A blend or a mean that happens to equal the marker is moved up to the next float.
 - Values are treated as scalars. The components of a wind aren't turned to the new axes.
 - Blocks are whole rows, and each million target cells reads again the rows that it crosses, unless
   they're cached. So a very large field takes more time than in proportion to its size.

@@ -85,6 +85,8 @@ Everything is little-endian. The file doesn't say which coordinates it's in.
 | 48 | f32 | the marker for a missing value, which may be NaN |
 | 52 | f32 each | the cells, row by row |
 
+A result has the source's marker. But if that's from 0 to 1, a raster of covers has the marker 2.
+
 ## What's proved, and what's tested
 The proofs suppose that the source doesn't change during a run. They follow each raster up to where
 its bytes are passed on to be saved.
@@ -126,9 +128,7 @@ Proved, of averaging. Finding the overlaps and adding them up is only tested, so
 say that a mean or a cover has the right value:
 - A missing cell never enters a mean, and a mean is within the range of the valid cells that it's
   found to overlap. So a constant field stays constant, and rain is never negative.
-- A cover is from 0 to 1, and is never missing. But like any result that equals the marker, it's
-  written one float higher. So if the marker is 0, a cover of 0 becomes 1.4e-45, and if it's 1, a
-  cover of 1 becomes 1.0000001.
+- Every cover that's written is from 0 to 1, whatever the marker, and none is missing.
 - A mean is missing just when it has no valid overlap, or its cover is more than 0.001 short of the
   minimum, give or take 1e-8. That this minimum is the one from `--min-cover` is only tested.
 
@@ -150,6 +150,7 @@ Only tested:
 - That averaging a global source that reaches both poles, and has no missing cell, leaves no holes.
 - The 1% of a cell by which a row may pass a pole.
 - Reading the options from their text, their defaults, and the counts that `--stats` prints.
+- Which marker each raster has.
 - That each raster goes to the right file, and finding that TARGET and `--cover` name one file.
 - That `--cover` reads no more blocks, and that either output may be a pipe.
 - Two runs at once leave the two files of one run that succeeded, and runs with other outputs don't

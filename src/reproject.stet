@@ -18,6 +18,12 @@ pub data Job { target: Grid, to_source: Rotation, method: Method, also_cover: Bo
 
 pub type Method = at_center(Sampler) | over_area(Measure)
 
+// The marker of the raster that a method gives. No cover may equal it, or it would have to be
+// moved.
+fn Method.marker(self, source_marker: F32) -> F32 {
+  if self is :over_area(:cover) and 0.0 <= source_marker <= 1.0 { 2.0 } else { source_marker }
+}
+
 pub data Sampler { method: sampling.Method, fallback: Fallback }
 
 // One target row curves across many source rows, often more than the cache holds, so visiting the
@@ -52,10 +58,12 @@ pub fn Job.run(
   // Only `load` reads the source, so a run checks for a signal between any two reads.
   claim never uses files except [Source.load, add, add_cover]
 
-  marker = source.header.marker
-  header = Header { grid: @target, marker }.encode()
-  write(header, add)
-  if @also_cover { write_cover(header, add_cover) }
+  marker = @method.marker(source.header.marker)
+  covers_marker = Method.over_area(:cover).marker(source.header.marker)
+  write(Header { grid: @target, marker }.encode(), add)
+  if @also_cover {
+    write_cover(Header { grid: @target, marker: covers_marker }.encode(), add_cover)
+  }
 
   total = @target.width * @target.height
   var missing = 0
@@ -81,7 +89,7 @@ pub fn Job.run(
       :over_area(measure) => {
         pass = sweep_all(edit source, @batch(source.header, start, size))
         if @also_cover {
-          write_cover(raster.encode_cells(pass.results(:cover), marker), add_cover)
+          write_cover(raster.encode_cells(pass.results(:cover), covers_marker), add_cover)
         }
 
         pass.results(measure)
@@ -229,8 +237,9 @@ spec fn Job.is_piece(
   bytes: [u8],
 ) -> Bool {
   header = source.header
+  marker = method.marker(header.marker)
   if index == 0 {
-    bytes.size == 52 and Header { grid: @target, marker: header.marker }.begins(bytes)
+    bytes.size == 52 and Header { grid: @target, marker }.begins(bytes)
   } else {
     first = (index - 1) * batch_size
     size = min(batch_size, @target.width * @target.height - first)
@@ -243,7 +252,7 @@ spec fn Job.is_piece(
           }
           :over_area(measure) => any cells: List<F32?> {
             @batch(header, first, bytes.size / 4).gives(contents, measure, cells)
-              and are_written(cells, header.marker, bytes)
+              and are_written(cells, marker, bytes)
               and (measure != :cover or are_shares(bytes))
           }
         }
