@@ -216,3 +216,23 @@ test "source cells that narrow to a hair at their pole still count in full" {
     expect (area / source.bounds(column, row).area()).is_near(1.0, 1e-6)
   }
 }
+
+// How many overlaps a cell has to work out, which is where the time goes.
+fn Footprint.work(self, source: Grid) -> Int {
+  rows = @rows_in(source) else return 0
+  var work = 0
+  for row in rows.first..rows.end { work += @overlaps(source, row, 0, 1 << 40).size }
+  work
+}
+
+test "a strip from pole to pole takes no more work than its pieces" {
+  source = globe(7200, 3600)
+  rotation = Rotation.to_geographic(at(-162.0, 39.25))
+  poles = each(rotation, rotation.inverse()).poles
+  longitude = each(0.0, 18.0, 45.0, 100.0, 250.0)
+  pieces = List.filled_by(18, piece => {
+    Footprint(cell_at(at(longitude, F64(10 * piece - 85)), at(0.05, 10.0)), poles).work(source)
+  })
+
+  expect Footprint(cell_at(at(longitude, 0.0), at(0.05, 180.0)), poles).work(source) <= pieces.sum()
+}
