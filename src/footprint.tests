@@ -236,3 +236,27 @@ test "a strip from pole to pole takes no more work than its pieces" {
 
   expect Footprint(cell_at(at(longitude, 0.0), at(0.05, 180.0)), poles).work(source) <= pieces.sum()
 }
+
+// Cells are as narrow as the source's, as wide as can be, or in between.
+table Breadth | share: F64 {
+  thin        | 0.002
+  slim        | 0.03
+  wide        | 0.4
+  full        | 1.0
+}
+
+test "whatever its shape, a cell hardly looks at columns that it doesn't overlap" (
+  pole: (i8, i8),
+  center: (i8, i8),
+  size: (Breadth, Breadth),
+) {
+  source = globe(360, 60)
+  poles = poles_at(at(F64(pole.0) * 1.41, F64(pole.1) * 0.703))
+  step = at(360.0 * size.0.share, 180.0 * size.1.share)
+  footprint = Footprint(cell_at(at(F64(center.0) * 1.41, F64(center.1) * 0.703), step), poles)
+
+  // At the source's own poles, a side has every longitude.
+  for row in 1..59 {
+    expect footprint.overlaps(source, row, 0, 1 << 40).count(overlap => overlap.area == 0.0) <= 12
+  }
+}
