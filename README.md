@@ -64,7 +64,8 @@ so only count on the two belonging together if the run exits with 0. If two such
 same TARGET at once, the later one exits with 1 and changes neither file.
 
 Under a tilted pole, taking 3600x1800 cells to 360x180 takes about a second on four cores, and to
-another 3600x1800 about 20 seconds. With no tilt, it's over ten times quicker.
+another 3600x1800 about 20 seconds. With no tilt, it's over ten times quicker. Long, narrow cells
+take about as long as their pieces, so 3600 strips from pole to pole take about five seconds.
 
 Overlaps are worked out by exact formulas, under any pole. So the only errors are rounding, and that
 an overlap under 2e-12 degrees thick is taken for a touch. **They stay under 0.01% of a target cell
@@ -145,6 +146,7 @@ Only tested:
 - Rotating a cell's outline, which cells it overlaps, by how much, and the sums that give a mean and
   a cover. Those are compared with a model's numerical integration, and cells down to 1e-6 degrees
   are checked around both poles.
+- That a long cell takes no more work than its pieces.
 - That averaging keeps the total, that cells which touch don't overlap, and that each place belongs
   to the cell that `--method nearest` needs.
 - That averaging a global source that reaches both poles, and has no missing cell, leaves no holes.

@@ -1,5 +1,5 @@
 // Where a target cell lies in the source, and how much of each source cell it overlaps.
-import ./grid { Grid, Index, Indexes }
+import ./grid { Grid, Index, Indexes, Run }
 import ./outline { Outline }
 import ./sphere { Bounds, Interval, Poles, pole_to_pole }
 
@@ -83,7 +83,7 @@ pub fn Footprint.overlaps(self, source: Grid, row: Index, skip: Int, limit: Int)
   band = source.band_of(row)
   for shape in @shapes {
     slice = shape.within(band, @touch) else continue
-    for run in source.columns_in(slice.bounds().longitudes) {
+    for run in slice.columns_in(source, @touch) {
       first = run.columns.first + max(skip - passed, 0)
       for column in first..min(run.columns.end, first + limit - overlaps.size) {
         area = slice.area_in(source.longitudes_of(run, column), @touch)
@@ -102,6 +102,17 @@ fn Shape.bounds(self) -> Bounds {
     :upright(bounds) => bounds
     :tilted(outline) => outline.bounds()
   }
+}
+
+fn Shape.columns_in(self, source: Grid, touch: F64) -> List<Run> {
+  // No column is this wide, so none is on both sides of a gap, where it would count twice.
+  least_gap = 2.0 * source.step.longitude
+  longitudes = @bounds().longitudes
+  if self is :tilted(outline) and longitudes.size() > least_gap {
+    return outline.stretches(least_gap, touch).flat_map(stretch => source.columns_in(stretch))
+  }
+
+  source.columns_in(longitudes)
 }
 
 fn Shape.within(self, band: Interval, touch: F64) -> Shape? {

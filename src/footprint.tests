@@ -259,4 +259,7 @@ test "whatever its shape, a cell hardly looks at columns that it doesn't overlap
   for row in 1..59 {
     expect footprint.overlaps(source, row, 0, 1 << 40).count(overlap => overlap.area == 0.0) <= 12
   }
+
+  // Nor does it miss any, or count one twice.
+  expect (footprint.areas(source).values().sum() / footprint.area).is_near(1.0, 1e-9)
 }

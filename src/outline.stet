@@ -81,9 +81,33 @@ fn Outline.of(meridian: F64, east: F64, take arcs: List<Arc>) -> Outline? {
 // In the source's coordinates.
 pub fn Outline.bounds(self) -> Bounds {
   Bounds {
-    longitudes: @extent.longitudes.map(it => @meridian + @east * it.to_degrees()),
+    longitudes: @in_source(@extent.longitudes),
     latitudes: @extent.latitudes.map(it => it.to_degrees()),
   }
+}
+
+fn Outline.in_source(self, longitudes: Interval) -> Interval {
+  longitudes.map(it => @meridian + @east * it.to_degrees())
+}
+
+// The source's longitudes that the outline spans, from west to east, without any empty gap that's
+// wider than `least_gap`. A long cell may cross a band twice, in places that are far apart.
+pub fn Outline.stretches(self, least_gap: F64, touch: F64) -> List<Interval> {
+  var sides = @arcs.map(arc => @in_source(arc.longitudes)), stretches = List<Interval>()
+  sides.sort_by(side => side.low)
+  for side in sides {
+    if edit stretches.last() is some(last) {
+      gap = Interval { low: last.high, high: side.low }
+      if gap.size() <= least_gap or @area_in(gap, touch) > 0.0 {
+        last = last.joined(side)
+        continue
+      }
+    }
+
+    stretches.push(side)
+  }
+
+  stretches
 }
 
 // The part that's in a band of the source's latitudes. Its level sides add no area, and are left
