@@ -263,3 +263,22 @@ test "whatever its shape, a cell hardly looks at columns that it doesn't overlap
   // Nor does it miss any, or count one twice.
   expect (footprint.areas(source).values().sum() / footprint.area).is_near(1.0, 1e-9)
 }
+
+test "over a regional source, a strip needs hardly more rows than it overlaps, and misses none" (
+  pole: (i8, i8),
+  longitude: i8,
+) {
+  source = Grid(20, 600, at(0.0, each(-30.0, 29.9)), at(1.0, each(0.1, -0.1)))
+  poles = poles_at(at(F64(pole.0) * 1.41, F64(pole.1) * 0.703))
+  footprint = Footprint(cell_at(at(F64(longitude) * 1.41, 0.0), at(0.5, 180.0)), poles)
+  overlapped = List.filled_by(600, row => row).filter(row => {
+    footprint.overlaps(source, row, 0, 1 << 40).any(overlap => overlap.area > 0.0)
+  })
+
+  rows = footprint.rows_in(source) else Indexes { first: 0, end: 0 }
+  expect overlapped.all(row => rows.first <= row < rows.end)
+
+  // A strip that ends near the source's pole may leave the region and come back.
+  span = if overlapped.is_empty() { 0 } else { overlapped[overlapped.size - 1] - overlapped[0] + 1 }
+  expect rows.size() <= span + 64
+}
