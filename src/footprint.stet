@@ -69,7 +69,28 @@ pub fn Footprint.rows_in(self, source: Grid) -> Indexes? {
   // A row that's only touched needn't be read.
   Interval { low, high } = try reach
   rows = source.rows_in(Interval { low: low + @touch, high: high - @touch })
-  if rows.size() > 0 { rows } else { none }
+  if rows.size() == 0 { return none }
+  if source.has_seam() { rows } else { @trimmed(rows, source) }
+}
+
+// A long cell may only be in a regional source's longitudes for a few of its rows. This bisects
+// from both ends, until there's too little left to be worth it.
+fn Footprint.trimmed(self, rows: Indexes, source: Grid) -> Indexes {
+  var first = rows.first, end = rows.end, stride = rows.size()
+  while stride > 16 {
+    stride = stride.ceil_div(2)
+    if stride < end - first and @misses(source, first, first + stride - 1) { first += stride }
+    if stride < end - first and @misses(source, end - stride, end - 1) { end -= stride }
+  }
+
+  Indexes { first, end }
+}
+
+fn Footprint.misses(self, source: Grid, first_row: Index, last_row: Index) -> Bool {
+  band = source.band_of(first_row).joined(source.band_of(last_row))
+  not @shapes.any(shape => {
+    shape.within(band, @touch) is some(slice) and not slice.columns_in(source, @touch).is_empty()
+  })
 }
 
 // `area` is 0 for a cell that turns out to be only nearby.

@@ -278,7 +278,6 @@ test "over a regional source, a strip needs hardly more rows than it overlaps, a
   rows = footprint.rows_in(source) else Indexes { first: 0, end: 0 }
   expect overlapped.all(row => rows.first <= row < rows.end)
 
-  // A strip that ends near the source's pole may leave the region and come back.
   span = if overlapped.is_empty() { 0 } else { overlapped[overlapped.size - 1] - overlapped[0] + 1 }
   expect rows.size() <= span + 64
 }

@@ -64,7 +64,7 @@ pub fn Grid.center(self, column: Int, row: Int) -> Point {
 }
 
 // Whether the last column of a source is beside its first.
-fn Grid.has_seam(self) -> Bool {
+pub fn Grid.has_seam(self) -> Bool {
   360.0 - F64(@width - 1) * @step.longitude <= widest_seam * @step.longitude
 }
 
