@@ -126,14 +126,13 @@ fn Shape.bounds(self) -> Bounds {
 }
 
 fn Shape.columns_in(self, source: Grid, touch: F64) -> List<Run> {
-  // No column is this wide, so none is on both sides of a gap, where it would count twice.
-  least_gap = 2.0 * source.step.longitude
-  longitudes = @bounds().longitudes
-  if self is :tilted(outline) and longitudes.size() > least_gap {
+  if self is :tilted(outline) and outline.may_be_in_parts() {
+    // No column is this wide, so none is on both sides of a gap, where it would count twice.
+    least_gap = 2.0 * source.step.longitude
     return outline.stretches(least_gap, touch).flat_map(stretch => source.columns_in(stretch))
   }
 
-  source.columns_in(longitudes)
+  source.columns_in(@bounds().longitudes)
 }
 
 fn Shape.within(self, band: Interval, touch: F64) -> Shape? {

@@ -90,6 +90,9 @@ fn Outline.in_source(self, longitudes: Interval) -> Interval {
   longitudes.map(it => @meridian + @east * it.to_degrees())
 }
 
+// Each part has a western side and an eastern one.
+pub fn Outline.may_be_in_parts(self) -> Bool { @arcs.size >= 4 }
+
 // The source's longitudes that the outline spans, from west to east, without any empty gap that's
 // wider than `least_gap`. A long cell may cross a band twice, in places that are far apart.
 pub fn Outline.stretches(self, least_gap: F64, touch: F64) -> List<Interval> {
