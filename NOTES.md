@@ -68,7 +68,7 @@
   TARGET, and the run doesn't exit with 0.
 - A run with `--cover` has TARGET's file to itself, by any name and from start to end. If another
   run is writing that file too, even without `--cover`, the later one says that it's busy, exits
-  with 1 and changes neither file. Two runs without `--cover` both succeed, and the last to end wins.
+  with 1 and changes neither file. Of two runs without `--cover`, the last to end wins.
 - `--cover` reads no more blocks and adds little time. `--min-cover` doesn't affect its file, and
   `--stats` counts only TARGET's cells.
 - A blend or a mean that happens to equal the marker is moved up to the next float.

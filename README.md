@@ -101,8 +101,8 @@ Proved, of a whole run:
   `--method cover` gives, under any budget and any `--min-cover`.
 - Only TARGET and the file that `--cover` names are saved, and only after the system has said that
   neither is SOURCE. Nothing is saved if the two are found to be one file.
-- A stored cell is missing exactly when it's the marker, a NaN or an infinity. Such a cell is read as
-  its earlier valid repeat, or else its later one, and any other as itself.
+- A stored cell is missing exactly when it's the marker, a NaN or an infinity. Such a cell is read
+  as its earlier valid repeat, or else its later one, and any other as itself.
 - The marker is written exactly when a result is missing, and any other result reads back as valid.
 
 Proved, of the cache:
@@ -121,7 +121,8 @@ Proved, of sampling:
   cell, or else at a pole that's within another quarter. This leaves out a source with a step or a
   seam under 1e-6 degrees, and a point with an angle beyond 360 degrees, which a rotation shouldn't
   give.
-- A global source that reaches both poles, and has no missing cell, has a value at every point.
+- A global source that reaches both poles, and has no missing cell, has a value at every point of
+  the sphere. That a rotation gives such a point is only tested.
 - If one of the four cells around a point is missing, nothing is blended. What's written is an exact
   copy of the nearest valid one of them, or the marker, just as `--fallback` says.
 
@@ -146,7 +147,7 @@ Only tested:
 - Rotating a cell's outline, which cells it overlaps, by how much, and the sums that give a mean and
   a cover. Those are compared with a model's numerical integration, and cells down to 1e-6 degrees
   are checked around both poles.
-- That a long cell takes no more work than its pieces.
+- That a long cell takes about as much work as its pieces.
 - That averaging keeps the total, that cells which touch don't overlap, and that each place belongs
   to the cell that `--method nearest` needs.
 - That averaging a global source that reaches both poles, and has no missing cell, leaves no holes.

@@ -95,6 +95,7 @@ pub type RimTicks = Int where 0 <= it <= widest_rim
 
 // Ticks from a center toward the next one. In the rim there's no next one, and it's negative.
 pub type Offset = Int where -widest_rim <= it < ticks_per_cell
+pub type ColumnOffset = Int where -half_cell <= it < ticks_per_cell
 
 // A place along one axis, which is `ticks` past the center of `before`, on the way to `after`.
 // On a center, both are the same cell, so a span only names cells that are needed. In the rim, both
@@ -103,7 +104,8 @@ pub data Span { before: Index, after: Index, ticks: Ticks, beyond: RimTicks = 0 
 
 pub fn Span.offset(self) -> Offset { @ticks - @beyond }
 
-pub data Position { columns: Span, rows: Span }
+// Only rows lead to a pole.
+pub data Position { columns: Span, rows: Span } where columns.beyond <= half_cell
 
 pub fn wrap_column(column: Int, width: Count) -> Index {
   claim 0 <= result <= width - 1
@@ -139,7 +141,7 @@ pub fn Grid.locate(self, point: Point) -> Position? {
 
   // A global grid that reaches both poles has no holes, however small its steps are.
   claim if @is_whole_sphere() and point.longitude.abs() <= 360.0 and point.latitude.abs() <= 90.0 {
-    result is some(position) and position.columns.beyond == 0
+    result is not none
   }
 
   // Every longitude meets at a pole, and the one that a rotation gives there is only noise.
@@ -201,7 +203,7 @@ fn Grid.locate_column(self, east: F64) -> Span? {
     if result is some(columns) { @is_at_column(columns, east) } else { not @covers_column(east) }
   }
 
-  claim if @is_global() and 0.0 <= east <= 360.0 { result is some(columns) and columns.beyond == 0 }
+  claim if @is_global() and 0.0 <= east <= 360.0 { result is not none }
 
   ticks = @ticks_east(east) else return @locate_in_rim(east)
   columns = Span {

@@ -339,12 +339,7 @@ pub proof fn whole_sphere_has_no_holes(
     sampler.value_at(contents, header, at) is not none
   }
 
-  if header.grid.locate(point) returns at {
-    prove at is some(position) and position.columns.beyond == 0
-    if at is some(position) {
-      spec neighbors = neighbors_in(contents, header, position)
-      prove every cell in neighbors.cells { cell is not none }
-      sampling.valid_cells_give_a_value(neighbors, sampler.method, sampler.fallback)
-    }
+  if header.grid.locate(point) returns some(position) {
+    prove every cell in neighbors_in(contents, header, position).cells { cell is not none }
   }
 }

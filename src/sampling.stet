@@ -1,5 +1,5 @@
 // Works out a value from the source cells around a point.
-import ./grid { Offset, ticks_per_cell }
+import ./grid { ColumnOffset, Offset, ticks_per_cell }
 
 pub type Method = bilinear | nearest
 
@@ -8,7 +8,7 @@ pub type Fallback = nearest | missing
 
 // The four cells around a point, row by row, with none for a missing one. The point is `across`
 // and `down` from the first. Where either is 0 or less, the cells on that line are given twice.
-pub data Neighbors { cells: [F32?; 4], across: Offset, down: Offset }
+pub data Neighbors { cells: [F32?; 4], across: ColumnOffset, down: Offset }
 
 // Any cell that's less than this away is one of the four, so the nearest valid cell among them is
 // the nearest in the whole source.
@@ -32,6 +32,9 @@ pub fn sample(neighbors: Neighbors, method: Method, fallback: Fallback) -> F32? 
     (:bilinear, :missing) => has_missing(neighbors)
     (:nearest, :missing) => not (any corner in 0..4 { is_valid_and_nearest(neighbors, corner) })
   }
+
+  // Even at the far end of a pole's rim, one of the cells is less than a cell away.
+  claim has_missing(neighbors) or result is not none
 
   // A blend never overflows, since an infinity would be read back as missing.
   claim if are_finite(neighbors) and result is some(value) { value.is_finite() }
@@ -89,13 +92,6 @@ fn Neighbors.least_squared_distance(self) -> Int {
     min(@squared_distance(0), @squared_distance(1)),
     min(@squared_distance(2), @squared_distance(3)),
   )
-}
-
-// Even at the far end of a pole's rim, one of the cells is less than a cell away.
-pub proof fn valid_cells_give_a_value(neighbors: Neighbors, method: Method, fallback: Fallback) {
-  require not has_missing(neighbors), neighbors.across >= 0
-
-  claim sample(neighbors, method, fallback) is not none
 }
 
 spec fn has_missing(neighbors: Neighbors) -> Bool {

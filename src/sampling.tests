@@ -36,17 +36,24 @@ test "on the border of a valid cell and a missing one, nearest takes the valid o
   expect sample(around([none, 2.0, none, 2.0], 4, 0), :nearest, :missing) == 2.0
 }
 
-fn expect_within_range(values: [F32; 4], across: Offset, down: Offset) {
+fn expect_within_range(values: [F32; 4], across: ColumnOffset, down: Offset) {
   cells: [F32?; 4] = [values[0], values[1], values[2], values[3]]
   value = sample(Neighbors { cells, across, down }, :bilinear, :missing) else panic("all are valid")
   expect values.any(other => other <= value) and values.any(other => other >= value)
 }
 
-test "a blend stays within its neighbors' range" (values: [F32; 4], across: Offset, down: Offset) {
+test "a blend stays within its neighbors' range" (
+  values: [F32; 4],
+  across: ColumnOffset,
+  down: Offset,
+) {
   if values.all(value => value.is_finite()) { expect_within_range(values, across, down) }
 }
 
-test "a constant field stays constant, however large or small" (across: Offset, down: Offset) {
+test "a constant field stays constant, however large or small" (
+  across: ColumnOffset,
+  down: Offset,
+) {
   for value in [F32(0.1), F32.max_value(), F32.min_value(), F32.from_bits(1)] {
     expect_within_range([value; 4], across, down)
   }
