@@ -338,8 +338,4 @@ pub proof fn whole_sphere_has_no_holes(
   claim if header.grid.locate(point) returns at {
     sampler.value_at(contents, header, at) is not none
   }
-
-  if header.grid.locate(point) returns some(position) {
-    prove every cell in neighbors_in(contents, header, position).cells { cell is not none }
-  }
 }

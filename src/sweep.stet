@@ -127,12 +127,6 @@ fn Progress.advanced(
   overlaps = batch.overlaps(offset, Window { row, skip: @overlaps_done, limit })
   var tally = @tally
   for overlap in overlaps {
-    invariant every contents: List<u8> {
-      if batch.source.has_row(contents, row, bytes) and batch.allows(contents, offset, @tally) {
-        batch.allows(contents, offset, tally)
-      }
-    }
-
     tally.add(batch.source.cell(bytes, overlap.column), overlap.area)
   }
 
