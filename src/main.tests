@@ -1,5 +1,4 @@
 // These tests run the real main on a simulated machine.
-import arrays
 import file_details
 import sim
 import tasks
@@ -251,7 +250,7 @@ test "a global source that reaches both poles never gives a missing result" (
   is_southward: Bool,
 ) with scenarios {
   (width, height) = (size.0 + 1, size.1 + 1)
-  [east, start, end] = arrays.map([short.0, short.1, short.2], it => F64(it) / 100.0)
+  (east, start, end) = (F64(short.0) / 100.0, F64(short.1) / 100.0, F64(short.2) / 100.0)
   north = if is_southward { -1.0 } else { 1.0 }
   step = at(360.0 / (F64(width) + east), north * 180.0 / (F64(height) + start + end))
   layout = Grid(width, height, at(-170.0, (0.5 + start) * step.latitude - north * 90.0), step)

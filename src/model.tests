@@ -1,6 +1,5 @@
 // A slow model of a whole run, which shares no code with the tool. It rotates by spherical
 // trigonometry. It samples by looking at every source cell, and averages by numerical integration.
-import arrays
 import ./options { Coordinates }
 import ./sampling { Fallback, Method }
 
@@ -115,16 +114,15 @@ fn Region.columns_apart(self, from: F64, to: F64) -> F64 {
   if @is_global { min(apart, F64(width) - apart) } else { apart }
 }
 
-// Where the source begins and ends, which is at a pole if that's within a quarter of a cell.
-fn Region.edges(self) -> [F64; 2] {
-  arrays.map([-0.5, F64(height) - 0.5], row => {
-    edge = @south + row * @north_step
-    if 90.0 - edge.abs() <= @north_step.abs() / 4.0 { 90.0 * edge.sign() } else { edge }
-  })
+// Where a row begins. The source goes on to a pole that's within a quarter of a cell of its edge.
+fn Region.border(self, row: Int) -> F64 {
+  latitude = @south + (F64(row) - 0.5) * @north_step
+  is_polar = (row == 0 or row == height) and 90.0 - latitude.abs() <= @north_step.abs() / 4.0
+  if is_polar { 90.0 * latitude.sign() } else { latitude }
 }
 
 fn Region.row_at(self, latitude: F64) -> F64? {
-  [from, to] = @edges()
+  (from, to) = (@border(0), @border(height))
   if latitude < min(from, to) or latitude > max(from, to) { return none }
   (latitude - @south) / @north_step
 }
@@ -252,20 +250,14 @@ pub fn Case.whole_source(self) -> Sums {
     column = index % width
     degrees = if gap < 0.0 {
       // Only the first 360 degrees count.
-      [from, to] = arrays.map([-0.5, 0.5], half => ((F64(column) + half) * step).clamp(0.0, 360.0))
-      to - from
+      min((F64(column) + 0.5) * step, 360.0) - ((F64(column) - 0.5) * step).clamp(0.0, 360.0)
     } else if 0 < column < width - 1 or not @region.is_global {
       step
     } else {
       (step + gap) / 2.0
     }
 
-    sines = [index / width, index / width + 1].map(border => {
-      inner = @region.south + (F64(border) - 0.5) * @region.north_step
-      latitude = if border % height == 0 { @region.edges()[border / height] } else { inner }
-      latitude.to_radians().sin()
-    })
-
+    sines = [0, 1].map(side => @region.border(index / width + side).to_radians().sin())
     sums = sums.plus(
       Sums { area: 1.0, total: value },
       degrees.to_radians() * (sines[1] - sines[0]).abs(),
