@@ -103,6 +103,7 @@ Proved, of a whole run:
   neither is SOURCE. Nothing is saved if the two are found to be one file.
 - A stored cell is missing exactly when it's the marker, a NaN or an infinity. Such a cell is read
   as its earlier valid repeat, or else its later one, and any other as itself.
+- Each raster has the source's marker, except that covers have 2 in place of one from 0 to 1.
 - The marker is written exactly when a result is missing, and any other result reads back as valid.
 
 Proved, of the cache:
@@ -153,7 +154,6 @@ Only tested:
 - That averaging a global source that reaches both poles, and has no missing cell, leaves no holes.
 - The 1% of a cell by which a row may pass a pole.
 - Reading the options from their text, their defaults, and the counts that `--stats` prints.
-- Which marker each raster has.
 - That each raster goes to the right file, and finding that TARGET and `--cover` name one file.
 - That `--cover` reads no more blocks, and that either output may be a pipe.
 - Two runs at once leave the two files of one run that succeeded, and runs with other outputs don't

@@ -21,6 +21,10 @@ pub type Method = at_center(Sampler) | over_area(Measure)
 // The marker of the raster that a method gives. No cover may equal it, or it would have to be
 // moved.
 fn Method.marker(self, source_marker: F32) -> F32 {
+  claim self is :over_area(:cover) or identical(result, source_marker)
+  claim identical(result, source_marker) or (0.0 <= source_marker <= 1.0 and result == 2.0)
+  claim if self is :over_area(:cover) { not (0.0 <= result <= 1.0) }
+
   if self is :over_area(:cover) and 0.0 <= source_marker <= 1.0 { 2.0 } else { source_marker }
 }
 
