@@ -1,4 +1,5 @@
 import vectors { vec3 }
+import ./fixtures { between }
 
 // A circle that runs counterclockwise around a center on the meridian at pi / 2.
 fn circle_around(latitude: F64, radius: F64) -> Circle {
@@ -17,8 +18,6 @@ fn arcs_of(circle: Circle) -> List<Arc> {
   circle.add_arcs(0.3 - pi, 0.3, edit arcs)
   arcs
 }
-
-fn between(low: F64, high: F64) -> Interval { Interval { low, high } }
 
 fn area_inside(arcs: [Arc], column: Interval, band: Interval) -> F64 {
   var slab = Slab {}

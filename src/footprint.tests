@@ -1,13 +1,7 @@
+import ./fixtures { at, global_grid }
 import ./sphere { Point, Rotation }
 
-fn at(longitude: F64, latitude: F64) -> Point { Point { longitude, latitude } }
-
-fn globe(width: grid.Count, height: grid.Count) -> Grid {
-  step = at(360.0 / F64(width), 180.0 / F64(height))
-  Grid(width, height, at(step.longitude / 2.0 - 180.0, step.latitude / 2.0 - 90.0), step)
-}
-
-fn cell_at(center: Point, step: Point) -> Bounds { Grid(1, 1, center, step).bounds(0, 0) }
+fn target_cell(center: Point, step: Point) -> Bounds { Grid(1, 1, center, step).bounds(0, 0) }
 
 fn poles_at(pole: Point) -> Poles { Rotation.to_geographic(pole).poles }
 
@@ -33,9 +27,9 @@ test "between two global grids, every cell of each is shared out in full" (longi
   for latitude in pole_latitudes {
     poles = poles_at(at(F64(longitude) * 2.5, latitude))
     for (target, source) in [
-      (globe(12, 6), globe(8, 4)),
-      (globe(1, 1), globe(5, 3)),
-      (globe(3, 4), globe(1, 1)),
+      (global_grid(12, 6), global_grid(8, 4)),
+      (global_grid(1, 1), global_grid(5, 3)),
+      (global_grid(3, 4), global_grid(1, 1)),
     ] {
       var shared = Map<(Int, Int), F64>()
       for cell in 0..target.width * target.height {
@@ -54,7 +48,7 @@ test "between two global grids, every cell of each is shared out in full" (longi
 }
 
 test "with no tilt, cells whose borders differ only by rounding don't overlap" {
-  (source, target) = (globe(3600, 1800), globe(1200, 600))
+  (source, target) = (global_grid(3600, 1800), global_grid(1200, 600))
   poles = poles_at(at(each(180.0, -162.3, 0.7), each(90.0, -90.0)))
   for column in 0..1200 {
     areas = Footprint(target.bounds(column, column / 2), poles).areas(source)
@@ -63,15 +57,15 @@ test "with no tilt, cells whose borders differ only by rounding don't overlap" {
 }
 
 test "with no tilt, a thin overlap is exact" {
-  cell = cell_at(at(0.5 + 1e-9, 0.5), at(1.0, 1.0))
+  cell = target_cell(at(0.5 + 1e-9, 0.5), at(1.0, 1.0))
   footprint = Footprint(cell, poles_at(at(180.0, 90.0)))
-  expect footprint.areas(globe(360, 180)).get((181, 90)) is some(area)
+  expect footprint.areas(global_grid(360, 180)).get((181, 90)) is some(area)
     and (area / footprint.area).is_near(1e-9, 1e-13)
 }
 
 test "with a tilt, cells only touch across the meridian through both poles" (row: u8) {
   poles = poles_at(at(-162.0, each(39.25, 0.0, -70.0, 89.99)))
-  (target, source) = (globe(360, 256), globe(360, 180))
+  (target, source) = (global_grid(360, 256), global_grid(360, 180))
   for column in [0, 179, 180, 359] {
     for (source_column, _), _ in Footprint(target.bounds(column, Int(row)), poles).areas(source) {
       is_east_in_source = (source_column - 18).floor_mod(360) < 180
@@ -85,7 +79,7 @@ test "however small a cell is, it's found whole in the cell where its center goe
   center = at(each(12.34, 359.1), each(-56.7, 89.9, 90.0))
   size = each(1e-2, 1e-6, 1e-9, 1e-13, 1e-300)
   source = Grid(36, 18, at(-171.3, -85.0), at(10.0, 10.0))
-  footprint = Footprint(cell_at(center, at(size, size)), rotation.poles)
+  footprint = Footprint(target_cell(center, at(size, size)), rotation.poles)
   areas = footprint.areas(source)
   expect areas.size == 1
   expect (areas.values().sum() / footprint.area).is_near(1.0, 1e-4)
@@ -100,13 +94,13 @@ test "a cell that's outside the source needs no rows" {
   source = Grid(3, 3, at(0.0, 0.0), at(1.0, 1.0))
   poles = poles_at(at(180.0, each(90.0, 89.9)))
   center = each(at(10.0, 1.0), at(1.0, 10.0), at(1.0, -10.0))
-  expect Footprint(cell_at(center, at(1.0, 1.0)), poles).rows_in(source) is none
+  expect Footprint(target_cell(center, at(1.0, 1.0)), poles).rows_in(source) is none
 }
 
 test "a row's overlaps are the same when they're listed a few at a time" {
-  source = globe(20, 3)
+  source = global_grid(20, 3)
   footprint =
-    Footprint(cell_at(at(10.0, 0.0), at(300.0, 100.0)), poles_at(at(30.0, each(90.0, 70.0))))
+    Footprint(target_cell(at(10.0, 0.0), at(300.0, 100.0)), poles_at(at(30.0, each(90.0, 70.0))))
   limit = each(1, 3, 7)
   pieces = List.filled_by(40, piece => footprint.overlaps(source, 1, piece * limit, limit))
   expect pieces.all(piece => piece.size <= limit)
@@ -201,7 +195,7 @@ test "a long, thin cell that slants across tall, thin columns loses none of them
   rotation = Rotation.to_geographic(at(0.0, 39.25))
   center = at(60.0, 10.0)
   source = Grid(200_000, 1, at(rotation.apply(center).longitude - 0.1, 0.0), at(1e-6, 180.0))
-  footprint = Footprint(cell_at(center, at(1e-6, 20.0)), rotation.poles)
+  footprint = Footprint(target_cell(center, at(1e-6, 20.0)), rotation.poles)
 
   // The cell crosses every column.
   expect footprint.overlaps(source, 0, 0, 1000).count(overlap => overlap.area > 0.0) == 1000
@@ -209,7 +203,7 @@ test "a long, thin cell that slants across tall, thin columns loses none of them
 
 test "source cells that narrow to a hair at their pole still count in full" {
   source = Grid(4, 4, at(10.0, 90.0 - 0.5e-6), at(1e-6, -1e-6))
-  cell = cell_at(at(0.0, 0.0), at(360.0, 180.0))
+  cell = target_cell(at(0.0, 0.0), at(360.0, 180.0))
   areas = Footprint(cell, poles_at(at(-162.0, each(90.0, 39.25)))).areas(source)
   expect areas.size == 16
   for (column, row), area in areas {
@@ -226,15 +220,16 @@ fn Footprint.work(self, source: Grid) -> Int {
 }
 
 test "a strip from pole to pole takes no more work than its pieces" {
-  source = globe(7200, 3600)
+  source = global_grid(7200, 3600)
   rotation = Rotation.to_geographic(at(-162.0, 39.25))
   poles = each(rotation, rotation.inverse()).poles
   longitude = each(0.0, 18.0, 45.0, 100.0, 250.0)
   pieces = List.filled_by(18, piece => {
-    Footprint(cell_at(at(longitude, F64(10 * piece - 85)), at(0.05, 10.0)), poles).work(source)
+    Footprint(target_cell(at(longitude, F64(10 * piece - 85)), at(0.05, 10.0)), poles).work(source)
   })
 
-  expect Footprint(cell_at(at(longitude, 0.0), at(0.05, 180.0)), poles).work(source) <= pieces.sum()
+  expect Footprint(target_cell(at(longitude, 0.0), at(0.05, 180.0)), poles).work(source)
+    <= pieces.sum()
 }
 
 // Cells are as narrow as the source's, as wide as can be, or in between.
@@ -250,10 +245,10 @@ test "whatever its shape, a cell hardly looks at columns that it doesn't overlap
   center: (i8, i8),
   size: (Breadth, Breadth),
 ) {
-  source = globe(360, 60)
+  source = global_grid(360, 60)
   poles = poles_at(at(F64(pole.0) * 1.41, F64(pole.1) * 0.703))
   step = at(360.0 * size.0.share, 180.0 * size.1.share)
-  footprint = Footprint(cell_at(at(F64(center.0) * 1.41, F64(center.1) * 0.703), step), poles)
+  footprint = Footprint(target_cell(at(F64(center.0) * 1.41, F64(center.1) * 0.703), step), poles)
 
   // At the source's own poles, a side has every longitude.
   for row in 1..59 {
@@ -270,7 +265,7 @@ test "over a regional source, a strip needs hardly more rows than it overlaps, a
 ) {
   source = Grid(20, 600, at(0.0, each(-30.0, 29.9)), at(1.0, each(0.1, -0.1)))
   poles = poles_at(at(F64(pole.0) * 1.41, F64(pole.1) * 0.703))
-  footprint = Footprint(cell_at(at(F64(longitude) * 1.41, 0.0), at(0.5, 180.0)), poles)
+  footprint = Footprint(target_cell(at(F64(longitude) * 1.41, 0.0), at(0.5, 180.0)), poles)
   overlapped = List.filled_by(600, row => row).filter(row => {
     footprint.overlaps(source, row, 0, 1 << 40).any(overlap => overlap.area > 0.0)
   })

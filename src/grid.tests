@@ -1,4 +1,4 @@
-fn at(longitude: F64, latitude: F64) -> Point { Point { longitude, latitude } }
+import ./fixtures { at, between }
 
 fn on(cell: Index) -> Span { Span { before: cell, after: cell, ticks: 0 } }
 
@@ -139,13 +139,14 @@ test "each center is found in its own cell, despite rounding" {
   }
 }
 
-type Few = Int where 1 <= it <= 6
+// Six rows of the largest step fit between the poles.
+type Side = Int where 1 <= it <= 6
 type Thousandths = Int where 1 <= it <= 30_000
 type Overshoot = Int where -99 <= it <= 99  // in ten-thousandths of a cell
 
 test "with no rotation, a grid that ends at a pole has all of its own centers" (
-  width: Few,
-  height: Few,
+  width: Side,
+  height: Side,
   west: i8,
   east_step: Thousandths,
   north_step: Thousandths,
@@ -196,8 +197,6 @@ test "no grid or point makes a search panic" (
   grid = Grid(width, height, first, step) catch _ { return }
   _ = grid.locate(point)
 }
-
-fn between(low: F64, high: F64) -> Interval { Interval { low, high } }
 
 test "a target cell reaches half a step from its center, and is cut off at a pole" {
   grid = Grid(100, 2, at(-10.0, 90.25), at(20.0, -30.0))

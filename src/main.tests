@@ -6,25 +6,15 @@ import server/scenarios {
   CommandResult, check_all_or_nothing, check_concurrent, main_host, read_file_bytes, run_command,
   write_file,
 }
+import ./fixtures { Few, at, global_grid, marker, raster_of }
 import ./grid { Grid }
 import ./model { Case, target_first, target_step }
-import ./raster { Header }
 import ./sphere { Point }
 
-const marker: F32 = -999.0
-
-fn at(longitude: F64, latitude: F64) -> Point { Point { longitude, latitude } }
-
-fn raster_of(layout: Grid, cells: [F32], missing: F32 = marker) -> List<u8> {
-  var bytes = Header { grid: layout, marker: missing }.encode()
-  for cell in cells { bytes.put_le32(cell.bits()) }
-  bytes
-}
-
 // The whole globe in four columns and two rows, with one missing cell.
-fn globe() -> List<u8> {
+fn globe_file() -> List<u8> {
   cells: List<F32> = [1.0, 2.0, 3.0, 4.0, 10.0, marker, 30.0, 40.0]
-  raster_of(Grid(4, 2, at(-135.0, -45.0), at(90.0, 90.0)), cells)
+  raster_of(global_grid(4, 2), cells)
 }
 
 const unrotated = "--to geographic --pole 180,90"
@@ -32,7 +22,7 @@ const globe_grid = "--size 4x2 --first -135,-45 --step 90,90"
 
 fn with_globe(scene: fn()) {
   scenarios.run(main, autostart: false, () => {
-    write_file("in", globe())
+    write_file("in", globe_file())
     scene()
   })
 }
@@ -61,7 +51,7 @@ test "with no rotation, the same grid gives the same file" with scenarios {
   with_globe(() => {
     expect run_command("in out {unrotated} {globe_grid} {flags} --stats")
       == CommandResult { stderr: "cells: 8, missing: 1, blocks read: 1\n" }
-    expect read_file_bytes("out") == globe()
+    expect read_file_bytes("out") == globe_file()
   })
 }
 
@@ -268,15 +258,13 @@ test "a global source that reaches both poles never gives a missing result" (
 test "with no rotation, averaging onto the same grid gives the same file" with scenarios {
   with_globe(() => {
     _ = cells_from("{unrotated} {globe_grid} --method area --min-cover {each(0, 1)}")
-    expect read_file_bytes("out") == globe()
+    expect read_file_bytes("out") == globe_file()
   })
 }
 
 test "a mean that equals the marker is moved up, but a cover isn't" with scenarios {
   with_globe(() => {
-    var source = Header { grid: Grid(2, 1, at(0.0, 0.0), at(2.0, 2.0)), marker: 0.0 }.encode()
-    for cell in [F32(-1.0), 1.0] { source.put_le32(cell.bits()) }
-    write_file("in", source)
+    write_file("in", raster_of(Grid(2, 1, at(0.0, 0.0), at(2.0, 2.0)), [-1.0, 1.0], 0.0))
     target = "{unrotated} --size 2x1 --first 1,0 --step 4,2"
     expect cells_from("{target} --method area") == [F32.from_bits(1), 0.0]
     expect cells_from("{target} --method cover") == [1.0, 0.0]
@@ -295,9 +283,7 @@ test "a marker that a cover could equal doesn't change the covers" with scenario
 }
 
 fn coast(missing: F32) -> List<u8> {
-  var bytes = Header { grid: Grid(5, 1, at(0.0, 0.0), at(4.0, 4.0)), marker: missing }.encode()
-  for cell in [8.0, 13.0, missing, 8.0, 15.0] { bytes.put_le32(cell.bits()) }
-  bytes
+  raster_of(Grid(5, 1, at(0.0, 0.0), at(4.0, 4.0)), [8.0, 13.0, missing, 8.0, 15.0], missing)
 }
 
 const coast_means = "--pole 180,90 --size 4x1 --first 5,0 --step 8,4 --method area"
@@ -444,8 +430,6 @@ fn expect_model_average(case: Case, center: (F64, F64), step: (F64, F64)) {
     }
   })
 }
-
-type Few = Int where 1 <= it <= 9
 
 test "averaging neither makes nor loses rain" (case: Case, width: Few, height: Few) with scenarios {
   step = at(360.0 / F64(width), 180.0 / F64(height))
@@ -598,13 +582,13 @@ test "a source that's absent or damaged exits with 1" with scenarios {
     expect_refusal("absent {rest}", 1, "no such file or folder")
     write_file("folder/file", "")
     expect_refusal("folder {rest}", 1, "it must be a regular file")
-    write_file("in", globe()[..80])
+    write_file("in", globe_file()[..80])
     expect_refusal("in {rest}", 1, "its header calls for 84 bytes, but it has 80")
-    write_file("in", globe()[..51])
+    write_file("in", globe_file()[..51])
     expect_refusal("in {rest}", 1, "it ends inside its header")
-    write_file("in", concat([globe()[..8], [0; 4], globe()[12..]]))
+    write_file("in", concat([globe_file()[..8], [0; 4], globe_file()[12..]]))
     expect_refusal("in {rest}", 1, "its width and height must be")
-    write_file("in", concat([globe()[..32], [0; 8], globe()[40..]]))
+    write_file("in", concat([globe_file()[..32], [0; 8], globe_file()[40..]]))
     expect_refusal("in {rest}", 1, "the longitude step must be above 0")
     write_file("in", "")
     expect_refusal("in {rest}", 1, "it isn't a raster")
@@ -730,7 +714,7 @@ test "runs with different outputs in one folder don't hold each other up" with s
 test "a source that's rewritten in place during a run never gives a mix" with scenarios {
   with_globe(() => {
     write_file("out", "earlier")
-    rewritten = raster_of(Grid(4, 2, at(-135.0, -45.0), at(90.0, 90.0)), [7.0; 8])
+    rewritten = raster_of(global_grid(4, 2), [7.0; 8])
     operation = each(1..=30)
     (result, rewrite) = sim.pause_at_file_operation(
       operation,
@@ -746,7 +730,7 @@ test "a source that's rewritten in place during a run never gives a mix" with sc
 
     written = read_file_bytes("out")
     if result.exit_code == 0 {
-      expect written == globe() or written == rewritten
+      expect written == globe_file() or written == rewritten
     } else {
       expect result.exit_code == 1 and result.stderr.contains("changed")
       expect written == "earlier".bytes

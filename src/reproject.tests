@@ -1,14 +1,12 @@
 // Compares whole runs with the slow model, in batches of many sizes.
 import system { FakeDisk }
+import ./fixtures { at }
 import ./model { Case, target_first, target_step }
-import ./sphere { Point }
 
 with Fs, Disk, FileInfo, FileControl = FakeDisk.new()
 
 type Budget = Int where 64 <= it <= 400
 type BatchSize = Int where 1 <= it <= 200
-
-fn at(longitude: F64, latitude: F64) -> Point { Point { longitude, latitude } }
 
 data Outcome { file: List<u8>, covers: List<u8>, missing: Int, blocks_read: Int }
 
@@ -45,11 +43,15 @@ test "every cell matches the model" (case: Case, budget: Budget, batch_size: Bat
   expect missing == case.expect_target(file)
 }
 
-test "budget and batch size never change the result" (case: Case, budget: Budget, size: BatchSize) {
+test "budget and batch size never change a sample" (case: Case, budget: Budget, size: BatchSize) {
   expect run(case, budget, size).file == run(case, 400, 200).file
 }
 
-test "nor do they change a mean or a cover" (case: Case, budget: Budget, size: BatchSize) {
+test "budget and batch size never change a mean or a cover" (
+  case: Case,
+  budget: Budget,
+  size: BatchSize,
+) {
   for measure in [Measure.mean(0.5), :cover] {
     method: Method = :over_area(measure)
     expect run_by(method, case, budget, size).file == run_by(method, case, 400, 200).file

@@ -1,6 +1,6 @@
 import system { FakeDisk }
+import ./fixtures { at, raster_of }
 import ./grid { Grid }
-import ./sphere { Point }
 
 with Fs, Disk, FileInfo, FileControl = FakeDisk.new()
 
@@ -8,13 +8,8 @@ const row_size = 12
 
 // A raster of 3 by 7 cells, each of which is ten times its row plus its column. 41 is the marker.
 fn open_numbered() -> io.File {
-  one = Point { longitude: 1.0, latitude: 1.0 }
-  var bytes = Header { grid: Grid(3, 7, one, one), marker: 41.0 }.encode()
-  for row in 0..7 {
-    for column in 0..3 { bytes.put_le32(F32(10 * row + column).bits()) }
-  }
-
-  Fs.files["numbered"] = bytes
+  cells = List.filled_by(3 * 7, cell => F32(10 * (cell / 3) + cell % 3))
+  Fs.files["numbered"] = raster_of(Grid(3, 7, at(1.0, 1.0), at(1.0, 1.0)), cells, 41.0)
   io.open("numbered")
 }
 
@@ -55,10 +50,8 @@ test "blocks are read on demand, and the least recently used one is evicted" {
 
 test "the cache keeps as many blocks as fit in the budget, and no more" {
   // Rows of 256K are a block each.
-  step = Point { longitude: 0.001, latitude: 1.0 }
-  var bytes = Header { grid: Grid(1 << 16, 4, step, step), marker: 41.0 }.encode()
-  bytes.grow_by(1 << 20, 0)
-  Fs.files["wide"] = bytes
+  step = at(0.001, 1.0)
+  Fs.files["wide"] = raster_of(Grid(1 << 16, 4, step, step), List.filled(4 << 16, F32(0.0)), 41.0)
   file = io.open("wide")
 
   for (budget, blocks_read) in [(1 << 20, 4), ((1 << 20) - 1, 8)] {

@@ -1,11 +1,11 @@
+import ./fixtures { at }
+
 // Thousandths of a degree.
 type Longitude = Int where -360_000 <= it <= 360_000
 type Latitude = Int where -90_000 <= it <= 90_000
 type Place { longitude: Longitude, latitude: Latitude }
 
 fn Place.point(self) -> Point { at(F64(@longitude) / 1000.0, F64(@latitude) / 1000.0) }
-
-fn at(longitude: F64, latitude: F64) -> Point { Point { longitude, latitude } }
 
 // The haversine formula, which shares no code with the rotation.
 fn degrees_apart(a: Point, b: Point) -> F64 {

@@ -1,6 +1,6 @@
+import ./fixtures { Few, at }
+import ./model { PoleLatitude }
 import ./sphere { Point, Rotation }
-
-fn at(longitude: F64, latitude: F64) -> Point { Point { longitude, latitude } }
 
 // The source is a globe of 12 by 6 cells.
 fn batch_of(target: Grid, pole: Point) -> Batch {
@@ -33,13 +33,10 @@ test "a batch may begin partway through the target, and only asks for the rows t
   expect run(Batch { ..same_grid, start: 35, size: 2 }) == ([211.0, 300.0], [2, 3])
 }
 
-type Few = Int where 1 <= it <= 9
-type Latitude = Int where -90 <= it <= 90
-
 test "rows are needed in order, and a step's size changes no result" (
   cells: Few,
   overlaps_each: Few,
-  pole: Latitude,
+  pole: PoleLatitude,
 ) {
   batch = batch_of(Grid(4, 3, at(0.0, 50.0), at(100.0, -50.0)), at(20.0, F64(pole)))
   (means, rows) = run(batch, StepSize { cells, overlaps: cells * overlaps_each })
