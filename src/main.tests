@@ -20,14 +20,19 @@ fn globe_file() -> List<u8> {
 const unrotated = "--to geographic --pole 180,90"
 const globe_grid = "--size 4x2 --first -135,-45 --step 90,90"
 
-fn with_globe(scene: fn()) {
-  scenarios.run(main, autostart: false, () => {
-    write_file("in", globe_file())
+fn with_empty_disk(scene: fn()) { scenarios.run(main, autostart: false, scene) }
+
+// The disk starts with these bytes in the file "in".
+fn with_source(source: [u8], scene: fn()) {
+  with_empty_disk(() => {
+    write_file("in", source)
     scene()
   })
 }
 
-// Reprojects the globe, and returns the cells that were written.
+fn with_globe(scene: fn()) { with_source(globe_file(), scene) }
+
+// Reprojects "in" to "out", and returns the cells that were written.
 fn cells_from(arguments: Str) -> List<F32> {
   expect run_command("in out {arguments}") == CommandResult {}
   cells_in("out")
@@ -59,8 +64,7 @@ test "a row that an inexact step takes past a pole keeps its data" with scenario
   // The second step is 0.1 as a 32-bit float has it, which puts the last row at 90.000000003.
   step = each(0.1, 0.10000000149)
   cells: List<F32> = [1.0, 2.0, 3.0, 4.0, 5.0, 5.0]
-  with_globe(() => {
-    write_file("in", raster_of(Grid(2, 3, at(10.0, 89.8), at(1.0, step)), cells))
+  with_source(raster_of(Grid(2, 3, at(10.0, 89.8), at(1.0, step)), cells), () => {
     expect cells_from("{unrotated} --size 2x3 --first 10,89.8 --step 1,{step}") == cells
   })
 }
@@ -97,9 +101,8 @@ test "--fallback chooses what a missing neighbor gives" with scenarios {
 }
 
 test "in the source's rim, the fallback still reaches less than one cell" with scenarios {
-  with_globe(() => {
-    cells: List<F32> = [marker, 2.0, 3.0, 4.0]
-    write_file("in", raster_of(Grid(2, 2, at(0.0, 0.0), at(1.0, 1.0)), cells))
+  cells: List<F32> = [marker, 2.0, 3.0, 4.0]
+  with_source(raster_of(Grid(2, 2, at(0.0, 0.0), at(1.0, 1.0)), cells), () => {
     method = "--method {each("bilinear", "nearest")}"
 
     // The nearest valid cell is 1.05 cells from these points.
@@ -113,42 +116,42 @@ test "in the source's rim, the fallback still reaches less than one cell" with s
 }
 
 test "a mean is weighted by area on the sphere, and needs only two rows of cache" with scenarios {
-  with_globe(() => {
-    write_file("in", raster_of(Grid(2, 2, at(0.0, 0.0), at(20.0, 60.0)), [8.0, 10.0, 0.0, 48.0]))
+  with_source(raster_of(Grid(2, 2, at(0.0, 0.0), at(20.0, 60.0)), [8.0, 10.0, 0.0, 48.0]), () => {
     target = "--size 1x1 --first 10,30 --step 40,120"
     expect cells_from("{unrotated} {target} --method area --cache 16") == [14.0]
   })
 }
 
 test "a place that the source repeats counts once" with scenarios {
-  with_globe(() => {
-    write_file("in", raster_of(Grid(4, 1, at(0.0, 0.0), at(120.0, 60.0)), [8.0, 10.0, 12.0, 8.0]))
+  with_source(raster_of(Grid(4, 1, at(0.0, 0.0), at(120.0, 60.0)), [8.0, 10.0, 12.0, 8.0]), () => {
     target = "--size 2x1 --first 30,0 --step 240,60"
     expect cells_from("--to rotated --pole 180,90 {target} --method area") == [9.25, 10.25]
   })
 }
 
 test "a masked repeat of a column doesn't hide the valid one" with scenarios {
-  with_globe(() => {
-    cells: List<F32> = [1.0, 2.0, 3.0, 4.0, marker]
-    write_file("in", raster_of(Grid(5, 1, at(0.0, 0.0), at(90.0, 10.0)), cells))
+  cells: List<F32> = [1.0, 2.0, 3.0, 4.0, marker]
+  with_source(raster_of(Grid(5, 1, at(0.0, 0.0), at(90.0, 10.0)), cells), () => {
     expect value_at("350,0", "--method nearest --fallback {each("nearest", "missing")}") == 1.0
     expect cells_from("{unrotated} --size 1x1 --first 350,0 --step 10,10 --method cover") == [1.0]
+  })
+}
 
-    layout = Grid(4, 1, at(0.0, 0.0), at(120.0, 4.0))
-    write_file("in", raster_of(layout, [8.0, 10.0, 12.0, marker]))
+test "a missing cell has its repeat's value in a blend and in a mean" with scenarios {
+  layout = Grid(4, 1, at(0.0, 0.0), at(120.0, 4.0))
+  with_source(raster_of(layout, [8.0, 10.0, 12.0, marker]), () => {
     expect cells_from("{unrotated} --size 4x1 --first 240,0 --step 30,4 --fallback missing")
       == [12.0, 11.0, 10.0, 9.0]
+  })
 
-    write_file("in", raster_of(layout, [marker, 10.0, 12.0, 8.0]))
+  with_source(raster_of(layout, [marker, 10.0, 12.0, 8.0]), () => {
     expect cells_from("{unrotated} --size 1x1 --first 60,0 --step 60,4 --method area") == [9.0]
   })
 }
 
 test "--min-cover is the cover that a mean needs, which --method cover writes" with scenarios {
-  with_globe(() => {
-    cells: List<F32> = [8.0, 12.0, marker, 3.0, 40.0]
-    write_file("in", raster_of(Grid(5, 1, at(0.0, 0.0), at(4.0, 4.0)), cells))
+  cells: List<F32> = [8.0, 12.0, marker, 3.0, 40.0]
+  with_source(raster_of(Grid(5, 1, at(0.0, 0.0), at(4.0, 4.0)), cells), () => {
     row = "{unrotated} --size 4x1 --step 8,4"
     means = "{row} --first 2,0 --method area"
     expect cells_from(means) == [10.0, marker, marker, marker]
@@ -164,22 +167,22 @@ test "--min-cover is the cover that a mean needs, which --method cover writes" w
 }
 
 test "a target cell may contain the source's pole, or be the whole sphere" with scenarios {
+  tilted = "--to geographic --pole -162,39.25 --size 1x1"
   with_globe(() => {
-    tilted = "--to geographic --pole -162,39.25 --size 1x1"
     whole = "{tilted} --first 0,0 --step 360,180"
     expect cells_from("{whole} --method area --min-cover 0.875") == [90.0 / 7.0]
     expect cells_from("{whole} --method cover") == [0.875]
+  })
 
-    cells: List<F32> = [marker, 40.0, marker, 3.0, 3.0, 3.0]
-    write_file("in", raster_of(Grid(3, 2, at(0.0, 0.0), at(120.0, 60.0)), cells))
+  cells: List<F32> = [marker, 40.0, marker, 3.0, 3.0, 3.0]
+  with_source(raster_of(Grid(3, 2, at(0.0, 0.0), at(120.0, 60.0)), cells), () => {
     expect cells_from("{tilted} --first 200,40 --step 120,20 --method area") == [3.0]
   })
 }
 
 test "a rounded step leaves no holes in a global field" with scenarios {
-  with_globe(() => {
-    layout = Grid(1080, 540, at(-179.83335, -89.83335), at(0.3333, 0.3333))
-    write_file("in", raster_of(layout, List.filled(1080 * 540, F32(7.0))))
+  layout = Grid(1080, 540, at(-179.83335, -89.83335), at(0.3333, 0.3333))
+  with_source(raster_of(layout, List.filled(1080 * 540, F32(7.0))), () => {
     for target in [
       "--size 1x180 --first 179.5,-89.5 --method area",
       "--size 360x1 --first -179.5,90",
@@ -190,35 +193,35 @@ test "a rounded step leaves no holes in a global field" with scenarios {
 }
 
 // One row of 8, 10 and 12.
-fn write_three_columns(first: Point, step: Point) {
-  write_file("in", raster_of(Grid(3, 1, first, step), [8.0, 10.0, 12.0]))
+fn three_columns(first: Point, step: Point) -> List<u8> {
+  raster_of(Grid(3, 1, first, step), [8.0, 10.0, 12.0])
 }
 
 test "a gap of up to 1.25 steps is a seam, and a wider one is outside the source" with scenarios {
-  with_globe(() => {
-    write_three_columns(at(0.0, 0.0), at(112.0, 4.0))
+  with_source(three_columns(at(0.0, 0.0), at(112.0, 4.0)), () => {
     expect cells_from("{unrotated} --size 1x1 --first 292,0 --step 40,4 --method area") == [10.0]
     expect cells_from("{unrotated} --size 3x1 --first 258,0 --step 34,4") == [11.0, 10.0, 9.0]
+  })
 
-    write_three_columns(at(0.0, 0.0), at(108.0, 4.0))
+  with_source(three_columns(at(0.0, 0.0), at(108.0, 4.0)), () => {
     expect cells_from("{unrotated} --size 1x1 --first 288,0 --step 72,4 --method cover") == [0.5]
   })
 }
 
 test "an edge row reaches a pole that's a quarter of a cell away, or else ends" with scenarios {
-  with_globe(() => {
-    write_three_columns(at(0.0, 40.0), at(120.0, 80.0))
+  with_source(three_columns(at(0.0, 40.0), at(120.0, 80.0)), () => {
     expect cells_from("{unrotated} --size 1x3 --first 0,84 --step 4,3 --method nearest")
       == [8.0, 8.0, 8.0]
+  })
 
-    write_three_columns(at(0.0, 40.0), at(120.0, 60.0))
+  with_source(three_columns(at(0.0, 40.0), at(120.0, 60.0)), () => {
     expect cells_from("{unrotated} --size 1x5 --first 0,68 --step 4,5 --method nearest")
       == [8.0, marker, marker, marker, marker]
   })
 }
 
 test "beside a pole, the source covers just what the nearest method finds" with scenarios {
-  with_globe(() => {
+  with_empty_disk(() => {
     // The source's cell is 100 degrees high, and ends 0.5, 1.5, 2.5, 25 or 25.5 short of the pole.
     rings = "{unrotated} --size 1x50 --first 0,65.25 --step 360,0.5"
     for (center, cover) in [(39.5, 1), (38.5, 1), (37.5, 1), (15.0, 1), (14.5, 0)] {
@@ -244,8 +247,7 @@ test "a global source that reaches both poles never gives a missing result" (
   north = if is_southward { -1.0 } else { 1.0 }
   step = at(360.0 / (F64(width) + east), north * 180.0 / (F64(height) + start + end))
   layout = Grid(width, height, at(-170.0, (0.5 + start) * step.latitude - north * 90.0), step)
-  with_globe(() => {
-    write_file("in", raster_of(layout, List.filled(width * height, F32(1.0))))
+  with_source(raster_of(layout, List.filled(width * height, F32(1.0))), () => {
     for rotation in [unrotated, "--to rotated --pole {pole.0},{pole.1}"] {
       for method in ["bilinear", "nearest", "nearest --fallback missing", "area", "cover"] {
         target = "--size 24x13 --first 0,-90 --step 15,15 --method {method}"
@@ -263,8 +265,7 @@ test "with no rotation, averaging onto the same grid gives the same file" with s
 }
 
 test "a mean that equals the marker is moved up, but a cover isn't" with scenarios {
-  with_globe(() => {
-    write_file("in", raster_of(Grid(2, 1, at(0.0, 0.0), at(2.0, 2.0)), [-1.0, 1.0], 0.0))
+  with_source(raster_of(Grid(2, 1, at(0.0, 0.0), at(2.0, 2.0)), [-1.0, 1.0], 0.0), () => {
     target = "{unrotated} --size 2x1 --first 1,0 --step 4,2"
     expect cells_from("{target} --method area") == [F32.from_bits(1), 0.0]
     expect cells_from("{target} --method cover") == [1.0, 0.0]
@@ -272,9 +273,8 @@ test "a mean that equals the marker is moved up, but a cover isn't" with scenari
 }
 
 test "a marker that a cover could equal doesn't change the covers" with scenarios {
-  with_globe(() => {
-    missing = each(F32(0.0), 0.5, 1.0)
-    write_file("in", raster_of(Grid(2, 1, at(0.0, 0.0), at(4.0, 4.0)), [8.0, missing], missing))
+  missing = each(F32(0.0), 0.5, 1.0)
+  with_source(raster_of(Grid(2, 1, at(0.0, 0.0), at(4.0, 4.0)), [8.0, missing], missing), () => {
     _ = cells_from("{unrotated} --size 2x1 --first 2,0 --step 8,4 --method cover")
     expect read_file_bytes("out")
       == raster_of(Grid(2, 1, at(2.0, 0.0), at(8.0, 4.0)), [0.5, 0.0], 2.0)
@@ -282,19 +282,20 @@ test "a marker that a cover could equal doesn't change the covers" with scenario
   })
 }
 
+// One row with a gap in it. `missing` is both its marker and the cell in that gap.
 fn coast(missing: F32) -> List<u8> {
   raster_of(Grid(5, 1, at(0.0, 0.0), at(4.0, 4.0)), [8.0, 13.0, missing, 8.0, 15.0], missing)
 }
 
 const coast_means = "--pole 180,90 --size 4x1 --first 5,0 --step 8,4 --method area"
 
+// A result on the grid of `coast_means`.
 fn coast_raster(missing: F32, cells: [F32]) -> List<u8> {
   raster_of(Grid(4, 1, at(5.0, 0.0), at(8.0, 4.0)), cells, missing)
 }
 
 test "--cover replaces its file with every cell's cover, whatever --min-cover is" with scenarios {
-  with_globe(() => {
-    write_file("in", coast(512.0))
+  with_source(coast(512.0), () => {
     write_file("cover", "from an earlier run\n")
     expect cells_from("--to geographic {coast_means} --min-cover 0.5 --cover cover")
       == [12.0, 11.0, 512.0, 512.0]
@@ -303,8 +304,7 @@ test "--cover replaces its file with every cell's cover, whatever --min-cover is
 }
 
 test "with --cover, --stats counts only the target's missing cells" with scenarios {
-  with_globe(() => {
-    write_file("in", coast(0.0))
+  with_source(coast(0.0), () => {
     expect run_command("in out --to rotated {coast_means} --cover cover --stats")
       == CommandResult { stderr: "cells: 4, missing: 4, blocks read: 1\n" }
     expect read_file_bytes("out") == coast_raster(0.0, [0.0; 4])
@@ -314,7 +314,7 @@ test "with --cover, --stats counts only the target's missing cells" with scenari
 
 test "with any marker, the covers are the same, and none reads as missing" (drawn: F32, eighths: i8)
     with scenarios {
-  with_globe(() => {
+  with_empty_disk(() => {
     for missing in [drawn, F32(eighths % 10) / 8.0, -0.0, 1.0, F32.nan()] {
       if missing == 8.0 or missing == 13.0 or missing == 15.0 { continue }  // The coast has these.
 
@@ -329,8 +329,7 @@ test "with any marker, the covers are the same, and none reads as missing" (draw
 }
 
 test "--cover works under a tilted pole, with two rows of cache" with scenarios {
-  with_globe(() => {
-    write_file("in", raster_of(Grid(3, 1, at(0.0, 0.0), at(2.0, 15.0)), [10.0, marker, 14.0]))
+  with_source(raster_of(Grid(3, 1, at(0.0, 0.0), at(2.0, 15.0)), [10.0, marker, 14.0]), () => {
     target = "--to geographic --pole -162,39.25 --size 1x1 --first 20,40 --step 120,60"
     expect cells_from("{target} --method area --min-cover 0 --cover cover --cache 24") == [12.0]
     expect cells_in("cover") == [F32.from_bits(0x3c3a1c74)]
@@ -339,11 +338,9 @@ test "--cover works under a tilted pole, with two rows of cache" with scenarios 
 
 test "one run with --cover gives the files of two without it" (case: Case, extra_budget: u8)
     with scenarios {
-  rotation = "--to {case.to.name} --pole {case.pole_longitude},{case.pole_latitude}"
-  place = "{rotation} --size 5x3 --first -170,-60 --step 70,55"
+  place = "{case.rotation_options()} --size 5x3 --first -170,-60 --step 70,55"
   means = "{place} --method area --min-cover 0.6 --cache {64 + Int(extra_budget)} --stats"
-  scenarios.run(main, autostart: false, () => {
-    write_file("in", case.source_file())
+  with_source(case.source_file(), () => {
     expect run_command("in covers_alone {place} --method cover") == CommandResult {}
     alone = run_command("in means_alone {means}")
     expect alone.exit_code == 0
@@ -356,14 +353,13 @@ test "one run with --cover gives the files of two without it" (case: Case, extra
 
 test "any command line gives the model's file" (case: Case, extra_budget: u8) with scenarios {
   arguments = [
-    "in out --to {case.to.name} --pole {case.pole_longitude},{case.pole_latitude} --size 15x9",
+    "in out {case.rotation_options()} --size 15x9",
     "--first {target_first.0},{target_first.1} --step {target_step.0},{target_step.1}",
     "--method {case.method.name} --fallback {case.fallback.name}",
     "--cache {64 + Int(extra_budget)} --stats",
   ]
 
-  scenarios.run(main, autostart: false, () => {
-    write_file("in", case.source_file())
+  with_source(case.source_file(), () => {
     result = run_command(arguments.join(" "))
     expect result.exit_code == 0
 
@@ -372,13 +368,12 @@ test "any command line gives the model's file" (case: Case, extra_budget: u8) wi
   })
 }
 
-// Runs the command on a case's source, and returns the means with any cover, and then the covers.
+// Returns the means that have any cover, and then the covers.
 fn means_and_covers(case: Case, target: Str) -> (List<F32>, List<F32>) {
-  write_file("in", case.source_file())
-  rotation = "--to {case.to.name} --pole {case.pole_longitude},{case.pole_latitude}"
+  options = "{case.rotation_options()} {target}"
   (
-    cells_from("{rotation} {target} --method area --min-cover 0 --cache 64"),
-    cells_from("{rotation} {target} --method cover"),
+    cells_from("{options} --method area --min-cover 0 --cache 64"),
+    cells_from("{options} --method cover"),
   )
 }
 
@@ -398,7 +393,8 @@ test "any target cell has the model's mean and cover" (
   expect_model_average(case, (F64(longitude) + 0.123, F64(latitude)), size.degrees)
 }
 
-test "so has one that ends at its own pole, and contains the source's" with scenarios {
+test "a cell that ends at its own pole and contains the source's has the model's mean and cover"
+    with scenarios {
   var cells: [u8; 48] = [0; 48]
   cells[43] = 218
   cells[44] = 102
@@ -418,7 +414,7 @@ test "so has one that ends at its own pole, and contains the source's" with scen
 
 fn expect_model_average(case: Case, center: (F64, F64), step: (F64, F64)) {
   expected = case.averaged(center, step)
-  scenarios.run(main, autostart: false, () => {
+  with_source(case.source_file(), () => {
     target = "--size 1x1 --first {center.0},{center.1} --step {step.0},{step.1}"
     (means, covers) = means_and_covers(case, target)
     expect F64(covers[0]).is_near(expected.area, 1e-4)
@@ -436,7 +432,7 @@ test "averaging neither makes nor loses rain" (case: Case, width: Few, height: F
 
   // The first and last rows are centered on the poles, and so are half as high.
   target = "--size {width}x{height + 1} --first 0,90 --step {step.longitude},-{step.latitude}"
-  scenarios.run(main, autostart: false, () => {
+  with_source(case.source_file(), () => {
     (means, covers) = means_and_covers(case, target)
     var total = 0.0
     for index, cover in covers {
@@ -456,8 +452,7 @@ test "averaging neither makes nor loses rain" (case: Case, width: Few, height: F
 test "--cache sets the size of the blocks that are read" with scenarios {
   layout = Grid(1024, 16, at(0.0, 0.0), at(0.25, 1.0))  // Each row takes 4K.
   first_column = "in out {unrotated} --size 1x16 --first 0,0 --step 1,1 --stats"
-  with_globe(() => {
-    write_file("in", raster_of(layout, List.filled(1024 * 16, F32(1.0))))
+  with_source(raster_of(layout, List.filled(1024 * 16, F32(1.0))), () => {
     for (budget, reads) in [("8K", 16), ("16383", 16), ("16K", 8), ("64K", 2), ("1000T", 1)] {
       expect run_command("{first_column} --cache {budget}")
         == CommandResult { stderr: "cells: 16, missing: 0, blocks read: {reads}\n" }
@@ -526,19 +521,24 @@ test "a wrong share, or an option that the method doesn't have, exits with 2" wi
   })
 }
 
-// Makes the links "soft" and "hard".
-fn link_to(file: Path) {
+// Makes a symbolic link named "soft". The file needn't exist.
+fn make_soft_link(file: Path) {
   main_host().edit_disk(disk => {
-    with Fs, Disk, FileInfo, FileControl = edit disk {
-      file_details.make_symlink(file, "soft")
-      file_details.make_hard_link(file, "hard")
-    }
+    with Fs, Disk, FileInfo, FileControl = edit disk { file_details.make_symlink(file, "soft") }
+  })
+}
+
+// Makes the links "soft" and "hard".
+fn make_both_links(file: Path) {
+  make_soft_link(file)
+  main_host().edit_disk(disk => {
+    with Fs, Disk, FileInfo, FileControl = edit disk { file_details.make_hard_link(file, "hard") }
   })
 }
 
 test "a target that's a link to the source is refused" with scenarios {
   with_globe(() => {
-    link_to("in")
+    make_both_links("in")
     files = each("in soft", "soft in", "in hard", "soft hard")
     expect_refusal("{files} {unrotated} {globe_grid}", 2, "TARGET is the same file as SOURCE")
   })
@@ -546,7 +546,7 @@ test "a target that's a link to the source is refused" with scenarios {
 
 test "a cover that's a link to the source is refused" with scenarios {
   with_globe(() => {
-    link_to("in")
+    make_both_links("in")
     (source, cover) = each(("in", "soft"), ("soft", "in"), ("in", "hard"), ("soft", "hard"))
     command = "{source} out --to rotated {coast_means} --cover {cover}"
     expect_refusal(command, 2, "--cover is the same file as SOURCE")
@@ -556,19 +556,16 @@ test "a cover that's a link to the source is refused" with scenarios {
 test "a cover that's the target is refused" with scenarios {
   with_globe(() => {
     write_file("out", "earlier")
-    link_to("out")
+    make_both_links("out")
     (target, cover) = each(("out", "out"), ("out", "soft"), ("soft", "out"), ("out", "hard"))
     command = "in {target} --to rotated {coast_means} --cover {cover}"
     expect_refusal(command, 2, "--cover is the same file as TARGET")
   })
 }
 
-test "so is one that would become the target, which doesn't exist yet" with scenarios {
+test "a cover that would become the target, which doesn't exist yet, is refused" with scenarios {
   with_globe(() => {
-    main_host().edit_disk(disk => {
-      with Fs, Disk, FileInfo, FileControl = edit disk { file_details.make_symlink("out", "soft") }
-    })
-
+    make_soft_link("out")
     (target, cover) = each(("out", "out"), ("out", "./out"), ("out", "soft"), ("soft", "out"))
     result = run_command("in {target} --to rotated {coast_means} --cover {cover}")
     expect result.exit_code == 2 and result.stderr.contains("--cover is the same file as TARGET")
@@ -640,19 +637,21 @@ test "whenever the disk fails, each output is old or new, and a new target has i
   })
 }
 
-// Writes two sources, whose means and covers both differ under `one_mean`.
-fn write_rival_sources() {
+// The sources "ones" and "two" differ in both their means and their covers under `one_mean`.
+fn with_rival_sources(scene: fn()) {
   layout = Grid(2, 1, at(0.0, 0.0), at(4.0, 4.0))
-  write_file("ones", raster_of(layout, [1.0, 1.0]))
-  write_file("two", raster_of(layout, [2.0, marker]))
+  with_empty_disk(() => {
+    write_file("ones", raster_of(layout, [1.0, 1.0]))
+    write_file("two", raster_of(layout, [2.0, marker]))
+    scene()
+  })
 }
 
 const one_mean = "{unrotated} --size 1x1 --first 2,0 --step 8,4 --method area --min-cover 0"
 
 test "a run that comes just after another's covers are in place doesn't mix their files"
     with scenarios {
-  with_globe(() => {
-    write_rival_sources()
+  with_rival_sources(() => {
     (first, second) = sim.pause_at_file_operation(
       each(1..=60),
       1m,
@@ -671,16 +670,12 @@ test "a run that comes just after another's covers are in place doesn't mix thei
 }
 
 test "however two runs overlap, their files are as if one came after the other" with scenarios {
-  with_globe(() => {
-    write_rival_sources()
+  with_rival_sources(() => {
     for file in each(List<Text>(), ["mean"], ["cover"], ["mean", "cover"]) {
       write_file(file, "earlier")
     }
 
-    main_host().edit_disk(disk => {
-      with Fs, Disk, FileInfo, FileControl = edit disk { file_details.make_symlink("mean", "soft") }
-    })
-
+    make_soft_link("mean")
     check_concurrent(
       "ones mean --cover cover {one_mean}",
       "two {each("mean", "soft")} --cover cover {one_mean}",
@@ -690,8 +685,7 @@ test "however two runs overlap, their files are as if one came after the other" 
 }
 
 test "runs with different outputs in one folder don't hold each other up" with scenarios {
-  with_globe(() => {
-    write_rival_sources()
+  with_rival_sources(() => {
     operation = each(1..=80)
     (first, second) = sim.pause_at_file_operation(
       operation,

@@ -40,6 +40,11 @@ pub data Case {
   fallback: Fallback,
 }
 
+// The options that give the case's direction and pole.
+pub fn Case.rotation_options(self) -> Text {
+  "--to {@to.name} --pole {@pole_longitude},{@pole_latitude}"
+}
+
 pub fn Case.marker_value(self) -> F32 {
   match @marker {
     :negative => -999.0
