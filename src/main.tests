@@ -13,6 +13,11 @@ pub fn globe_file() -> List<u8> {
   raster_of(global_grid(4, 2), cells)
 }
 
+// Two columns and two rows, whose first cell is missing.
+pub fn masked_corner() -> List<u8> {
+  raster_of(Grid(2, 2, at(0.0, 0.0), at(4.0, 4.0)), [512.0, 8.0, 10.0, 12.0], 512.0)
+}
+
 // One row with a gap in it. `missing` is both its marker and the cell in that gap.
 pub fn coast(missing: F32) -> List<u8> {
   raster_of(Grid(5, 1, at(0.0, 0.0), at(4.0, 4.0)), [8.0, 13.0, missing, 8.0, 15.0], missing)

@@ -13,6 +13,13 @@ fn three_columns(first: Point, step: Point) -> List<u8> {
   raster_of(Grid(3, 1, first, step), [8.0, 10.0, 12.0])
 }
 
+test "a regional source ends half a cell past its outer centers" with scenarios {
+  with_source(raster_of(Grid(2, 1, at(4.0, 0.0), at(4.0, 4.0)), [8.0, 12.0], 512.0), () => {
+    expect cells_from("--to rotated --pole 180,90 --size 7x1 --first 0,0 --step 2,4")
+      == [512.0, 8.0, 8.0, 10.0, 12.0, 12.0, 512.0]
+  })
+}
+
 test "a gap of up to 1.25 steps is a seam, and a wider one is outside the source" with scenarios {
   with_source(three_columns(at(0.0, 0.0), at(112.0, 4.0)), () => {
     expect cells_from("{unrotated} --size 1x1 --first 292,0 --step 40,4 --method area") == [10.0]
@@ -107,5 +114,13 @@ test "a missing cell has its repeat's value in a blend and in a mean" with scena
 
   with_source(raster_of(layout, [marker, 10.0, 12.0, 8.0]), () => {
     expect cells_from("{unrotated} --size 1x1 --first 60,0 --step 60,4 --method area") == [9.0]
+  })
+}
+
+test "a value doesn't pass along a chain of repeats" with scenarios {
+  cells: List<F32> = [512.0, 10.0, 12.0, 512.0, 10.0, 12.0, 8.0]
+  with_source(raster_of(Grid(7, 1, at(0.0, 0.0), at(120.0, 4.0)), cells, 512.0), () => {
+    target = "--to rotated --pole 180,90 --size 3x1 --first 0,0 --step 120,4"
+    expect cells_from("{target} --method nearest --fallback missing") == [512.0, 10.0, 12.0]
   })
 }

@@ -2,7 +2,8 @@
 import file_details
 import server/scenarios { main_host, read_file_bytes, run_command, write_file }
 import /src/main {
-  coast_means, expect_refusal, globe_file, globe_grid, make_soft_link, unrotated, with_globe,
+  coast_means, expect_refusal, globe_file, globe_grid, make_soft_link, masked_corner, unrotated,
+  with_globe, with_source,
 }
 
 // Makes the links "soft" and "hard".
@@ -33,6 +34,16 @@ test "a mistake in the command line exits with 2" with scenarios {
     expect_refusal("{with_pole} --size 1x92 --step 1,1", 2, "every row's latitude")
     expect_refusal("in ./in {unrotated} {globe_grid}", 2, "TARGET is the same file as SOURCE")
     expect_refusal("in out --to rotated {coast_means} --cover ./in", 2, "--cover is the same file")
+  })
+}
+
+test "a run that needs just one cell still checks its budget and its files" with scenarios {
+  with_source(masked_corner(), () => {
+    one_cell = "--to rotated --pole 180,90 --size 1x1 --first 2,2 --step 2,2"
+    expect_refusal("in out {one_cell} --cache 15", 2, "which take 16 bytes")
+    expect_refusal("in ./in {one_cell}", 2, "TARGET is the same file as SOURCE")
+    write_file("in", masked_corner()[..64])
+    expect_refusal("in out {one_cell}", 1, "its header calls for 68 bytes, but it has 64")
   })
 }
 

@@ -3,7 +3,8 @@ import server/scenarios { CommandResult, read_file_bytes, run_command }
 import /src/fixtures { at, marker, raster_of }
 import /src/grid { Grid }
 import /src/main {
-  cells_from, expect_refusal, globe_file, globe_grid, unrotated, value_at, with_globe, with_source,
+  cells_from, expect_refusal, globe_file, globe_grid, masked_corner, unrotated, value_at,
+  with_globe, with_source,
 }
 import /src/model { Case, target_first, target_step }
 
@@ -32,6 +33,22 @@ test "--to chooses the direction of the rotation" with scenarios {
   })
 }
 
+test "a blend follows a rotated meridian, out to the end of the source" with scenarios {
+  layout = Grid(2, 2, at(0.0, 0.0), at(8.0, 8.0))
+  with_source(raster_of(layout, [8.0, 40.0, 12.0, 48.0], 512.0), () => {
+    expect cells_from("--to geographic --pole -162,39.25 --size 1x7 --first 18,52.75 --step 2,2")
+      == [9.0, 10.0, 11.0, 12.0, 12.0, 12.0, 512.0]
+  })
+}
+
+test "nearest copies a geographic source's cells onto a rotated grid" with scenarios {
+  cells: List<F32> = [2.0, 3.0, 8.0, 9.0, 10.0, 11.0, 12.0, 13.0, 14.0]
+  with_source(raster_of(Grid(3, 3, at(20.0, 40.0), at(10.0, 10.0)), cells, 512.0), () => {
+    target = "--size 3x2 --first 2,0 --step 5,8"
+    expect cells_from("--to rotated --pole -162,39.25 {target} --method nearest") == cells[3..]
+  })
+}
+
 test "the pole may be at any of its limits" with scenarios {
   with_globe(() => {
     // Each of these turns the globe upside down, about its axis through longitude 0.
@@ -53,6 +70,13 @@ test "--fallback chooses what a missing neighbor gives" with scenarios {
     expect value_at("-30,40") == 30.0
     expect value_at("-30,30") == 2.0  // Two valid cells are equally near.
     expect value_at("-30,40", "--fallback missing") == marker
+  })
+}
+
+test "a missing cell only affects the points that need it" with scenarios {
+  with_source(masked_corner(), () => {
+    expect cells_from("{unrotated} --size 3x2 --first 0,2 --step 2,2")
+      == [10.0, 8.0, 10.0, 10.0, 11.0, 12.0]
   })
 }
 
