@@ -3,18 +3,12 @@
 
 A budget has to hold two rows, so the widest source that a run accepts shows what its budget is.
 """
-import os
-import struct
-import subprocess
+from helpers import run, write_raster
 
 
 def run_on_row(width, flags):
-    with open("in", "wb") as file:
-        file.write(struct.pack("<8sIIddddf", b"OBLIQUE1", width, 1, 0, 0, 1e-6, 1, -999))
-        file.truncate(52 + 4 * width)
-
-    arguments = f"in out --to rotated --pole 180,90 --size 1x1 --first 0,0 --step 1,1 {flags}"
-    return subprocess.run([os.environ["PROGRAM"], *arguments.split()], capture_output=True)
+    write_raster("in", (width, 1), (0, 0), (1e-6, 1))
+    return run(f"in out --to rotated --pole 180,90 --size 1x1 --first 0,0 --step 1,1 {flags}")
 
 
 for flags, budget in [("", 64 << 20), ("--cache 512K", 512 << 10), ("--cache 100M", 100 << 20)]:

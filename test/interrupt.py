@@ -4,17 +4,14 @@ import os
 import pathlib
 import resource
 import signal
-import struct
-import subprocess
 import time
+
+from helpers import finish, start, write_raster
 
 
 def write_zeros(width, height):
-    """Writes a global source as a sparse file, which takes no room on the disk."""
-    first, step = (0, 90 / height - 90), (360 / width, 180 / height)
-    with open("in", "wb") as file:
-        file.write(struct.pack("<8sIIddddf", b"OBLIQUE1", width, height, *first, *step, -999))
-        file.truncate(52 + 4 * width * height)
+    """Writes a global source."""
+    write_raster("in", (width, height), (0, 90 / height - 90), (360 / width, 180 / height))
 
 
 def check_stops(target_grid, stop, delay=0):
@@ -25,14 +22,13 @@ def check_stops(target_grid, stop, delay=0):
 
     # A run would inherit a signal that's ignored here, as one is under nohup.
     signal.signal(stop, signal.SIG_DFL)
-    arguments = f"in out --to rotated --pole 0,0 {target_grid}"
-    run = subprocess.Popen([os.environ["PROGRAM"], *arguments.split()], stderr=subprocess.PIPE)
+    run = start(f"in out --to rotated --pole 0,0 {target_grid}")
     while set(os.listdir()) == before and run.poll() is None:
         time.sleep(0.01)
 
     time.sleep(delay)
     run.send_signal(stop)
-    _, errors = run.communicate()
+    errors = finish(run).stderr
     is_cpu_limit = stop == signal.SIGXCPU
     assert run.returncode == (152 if is_cpu_limit else -stop), (stop, run.returncode, errors)
     assert (b"CPU time limit exceeded" in errors) == is_cpu_limit, (stop, errors)

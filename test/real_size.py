@@ -3,45 +3,40 @@
 then averages it down to one degree.
 
 Each cell holds the sine of its geographic latitude, plus a wave in longitude, so the right value
-anywhere is known. The files are written and read here from the layout in README.md alone.
+anywhere is known.
 """
 import array
 import math
-import os
 import random
-import struct
-import subprocess
 
-HEADER = struct.Struct("<8sIIddddf")
-WIDTH, HEIGHT, WEST, SOUTH, STEP, MARKER = 3600, 1800, -179.95, -89.95, 0.1, -999.0
+from helpers import HEADER, cells_in, contents, run_to_success, write_raster
+
+WIDTH, HEIGHT, WEST, SOUTH, STEP = 3600, 1800, -179.95, -89.95, 0.1
 GRID = f"--size {WIDTH}x{HEIGHT} --first {WEST},{SOUTH} --step {STEP},{STEP}"
 
 
-def write_field(path):
+def write_global(path, cells):
+    write_raster(path, (WIDTH, HEIGHT), (WEST, SOUTH), (STEP, STEP), cells)
+
+
+def field_cells():
     waves = [math.cos(math.radians(WEST + column * STEP - 30)) for column in range(WIDTH)]
-    with open(path, "wb") as file:
-        file.write(HEADER.pack(b"OBLIQUE1", WIDTH, HEIGHT, WEST, SOUTH, STEP, STEP, MARKER))
-        for row in range(HEIGHT):
-            latitude = math.radians(SOUTH + row * STEP)
-            sine, cosine = math.sin(latitude), math.cos(latitude)
-            file.write(array.array("f", [sine + cosine * wave for wave in waves]).tobytes())
-
-
-def contents(path):
-    with open(path, "rb") as file:
-        return file.read()
-
-
-def cells(path):
-    return array.array("f", contents(path)[HEADER.size:])
+    for row in range(HEIGHT):
+        latitude = math.radians(SOUTH + row * STEP)
+        sine, cosine = math.sin(latitude), math.cos(latitude)
+        yield from (sine + cosine * wave for wave in waves)
 
 
 def reproject(arguments, grid=GRID):
-    command = [os.environ["PROGRAM"], *arguments.split(), *grid.split()]
-    return subprocess.run(command, check=True, capture_output=True)
+    return run_to_success(f"{arguments} {grid}")
 
 
-write_field("field")
+def differences(path, other_path):
+    pairs = zip(cells_in(path), cells_in(other_path), strict=True)
+    return [abs(cell - other) for cell, other in pairs]
+
+
+write_global("field", field_cells())
 
 # With no rotation, every cell comes back bit for bit.
 reproject("field same --to geographic --pole 180,90")
@@ -59,7 +54,7 @@ assert int(piped.stderr.split()[-1]) <= 7 * HEIGHT, piped.stderr
 # the field changes by up to 0.0013.
 reproject("rotated back --to geographic --pole -162,39.25")
 assert contents("back")[:HEADER.size] == contents("field")[:HEADER.size]
-errors = [abs(back - first) for back, first in zip(cells("back"), cells("field"), strict=True)]
+errors = differences("back", "field")
 assert max(errors) < 0.0013, max(errors)
 assert sum(errors) / len(errors) < 2e-6, sum(errors) / len(errors)
 
@@ -68,7 +63,7 @@ COARSE = "--size 360x180 --first -179.5,-89.5 --step 1,1"
 AVERAGE = "--to rotated --pole -162,39.25 --method area"
 reproject(f"field means {AVERAGE}", COARSE)
 reproject("field samples --to rotated --pole -162,39.25", COARSE)
-errors = [abs(mean - sample) for mean, sample in zip(cells("means"), cells("samples"), strict=True)]
+errors = differences("means", "samples")
 assert max(errors[360:-360]) < 0.0015, max(errors[360:-360])
 assert sum(errors) / len(errors) < 2e-4, sum(errors) / len(errors)
 
@@ -86,7 +81,7 @@ assert contents("covers") == contents("covers_alone")
 
 def total(path, width, step):
     """The sum of value times area, over a global grid whose first row is the southmost."""
-    values = cells(path)
+    values = cells_in(path)
     rows = [math.fsum(values[start:start + width]) for start in range(0, len(values), width)]
     sines = [math.sin(math.radians(row * step - 90)) for row in range(len(rows) + 1)]
     return step * math.fsum(row * (sines[at + 1] - sines[at]) for at, row in enumerate(rows))
@@ -97,13 +92,12 @@ chance = random.Random(1)
 showers = array.array("f", bytes(4 * WIDTH * HEIGHT))
 for cell in [0, len(showers) - 1, *chance.sample(range(len(showers)), 2000)]:
     showers[cell] = chance.uniform(0, 60)
-with open("showers", "wb") as file:
-    file.write(contents("field")[:HEADER.size] + showers.tobytes())
+write_global("showers", showers)
 
 rain = total("showers", WIDTH, STEP)
 reproject(f"showers means {AVERAGE}", COARSE)
 assert math.isclose(total("means", 360, 1), rain, rel_tol=1e-6)
-assert min(cells("means")) == 0 and max(cells("means")) < max(showers)
+assert min(cells_in("means")) == 0 and max(cells_in("means")) < max(showers)
 
 reproject(f"showers mean {AVERAGE} --cache {8 * WIDTH}", "--size 1x1 --first 0,0 --step 360,180")
-assert math.isclose(cells("mean")[0] * 360 * 2, rain, rel_tol=1e-6)
+assert math.isclose(cells_in("mean")[0] * 360 * 2, rain, rel_tol=1e-6)

@@ -3,32 +3,27 @@
 import os
 import pathlib
 import signal
-import struct
 import subprocess
 
-SMALL = "--size 4x1 --first 5,0 --step 8,4"
-LARGE = "--size 1100x1000 --first 0,-5 --step 0.02,0.01"  # This takes two batches.
+from helpers import contents, run, run_to_success, write_raster
 
-header = struct.pack("<8sIIddddf", b"OBLIQUE1", 5, 1, 0, 0, 4, 4, 512)
-pathlib.Path("in").write_bytes(header + struct.pack("<5f", 8, 13, 512, 8, 15))
+SMALL = "--to rotated --pole 180,90 --size 4x1 --first 5,0 --step 8,4"
+
+# This takes two batches.
+LARGE = "--to rotated --pole 180,90 --size 1100x1000 --first 0,-5 --step 0.02,0.01"
+
+write_raster("in", (5, 1), (0, 0), (4, 4), [8, 13, 512, 8, 15], marker=512)
 kept = pathlib.Path("kept")
 
 
-def run(arguments, stdout=subprocess.PIPE):
-    command = [os.environ["PROGRAM"], "in", *f"{arguments} --to rotated --pole 180,90".split()]
-    return subprocess.run(command, stdout=stdout, stderr=subprocess.PIPE, timeout=60)
-
-
 def output_of(arguments):
-    result = run(arguments)
-    assert result.returncode == 0, (arguments, result.stderr)
-    return result.stdout
+    return run_to_success(f"in {arguments}", timeout=60).stdout
 
 
 def check_keeps_file(arguments, exit_codes, stdout=subprocess.PIPE):
     kept.write_text("earlier")
     before = set(os.listdir())
-    result = run(arguments, stdout)
+    result = run(f"in {arguments}", stdout, timeout=60)
     assert result.returncode in exit_codes, (arguments, result.returncode)
     assert not result.stdout, arguments
     assert kept.read_bytes() == b"earlier", arguments
@@ -56,8 +51,8 @@ for grid, ends_when_closed in [(SMALL, [-signal.SIGPIPE, 1]), (LARGE, [-signal.S
                for name in ["means", "covers"]]
     output_of(f"means_pipe {area} --cover covers_pipe")
     assert [reader.wait() for reader in readers] == [0, 0]
-    assert pathlib.Path("means").read_bytes() == means
-    assert pathlib.Path("covers").read_bytes() == covers
+    assert contents("means") == means
+    assert contents("covers") == covers
 
     # A small raster is only written as its output is closed, so that's when these fail.
     for outputs in ["{} --cover kept", "kept --cover {}"]:
@@ -72,7 +67,7 @@ area = f"{SMALL} --method area"
 os.symlink("/dev/stdout", "link_to_output")
 for target in ["/dev/stdout", "link_to_output"]:
     with open("redirected", "w+b") as file:
-        assert run(f"{target} {area} --cover kept", file).returncode == 0, target
+        assert run(f"in {target} {area} --cover kept", file, timeout=60).returncode == 0, target
         file.seek(0)
         assert file.read() == output_of(f"/dev/stdout {area}"), target
 
