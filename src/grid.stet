@@ -15,12 +15,13 @@ const half_cell = ticks_per_cell / 2
 // A step such as 1/3 is never exact, so a grid's rows may pass a pole by this much of a cell.
 const overshoot = 0.01
 
-// A source may miss 360 degrees, or a pole, by a quarter of a cell. These are the most steps from
-// its last column around to its first, from its edge row's center to the pole, and from a column to
-// its repeat. Their last digit is for rounding, which would otherwise decide a tie.
-const widest_seam = 1.250000001
-const farthest_pole = 0.750000001
-const farthest_repeat = 0.250000001
+// A rounded step leaves a source a little short, so it may miss 360 degrees, or a pole, by this
+// much of a cell.
+const allowance = 0.25
+
+// The most that a distance may be, in cells, if an exact step would make it `exact`. The last term
+// is for rounding, which would otherwise decide a tie.
+fn with_allowance(exact: F64) -> F64 { exact + allowance + 1e-9 }
 
 // `first` is the center of the first cell, and `step` leads from one center to the next.
 pub type Grid {
@@ -63,18 +64,25 @@ pub fn Grid.center(self, column: Int, row: Int) -> Point {
   }
 }
 
-// Whether the last column of a source is beside its first.
-pub fn Grid.has_seam(self) -> Bool {
-  360.0 - F64(@width - 1) * @step.longitude <= widest_seam * @step.longitude
-}
+// Degrees east from the first column's center to the last one's.
+fn Grid.first_to_last(self) -> F64 { F64(@width - 1) * @step.longitude }
 
-// Whether an edge row of a source goes on to the pole at this latitude.
+// Degrees east from the last column's center around to the first one's. It's negative if the
+// columns go around more than once.
+fn Grid.last_to_first(self) -> F64 { 360.0 - @first_to_last() }
+
+// Whether the last column of a source is beside its first, which would be one step away.
+pub fn Grid.has_seam(self) -> Bool { @last_to_first() <= with_allowance(1.0) * @step.longitude }
+
+// Whether an edge row of a source goes on to the pole at this latitude, which would be half a cell
+// from its center.
 fn Grid.reaches(self, pole: F64) -> Bool {
-  -farthest_pole <= (pole - @first.latitude) / @step.latitude <= F64(@height - 1) + farthest_pole
+  rim = with_allowance(0.5)
+  -rim <= (pole - @first.latitude) / @step.latitude <= F64(@height - 1) + rim
 }
 
-// How many columns it is from one to its repeat, whose center is 360 degrees away to within a
-// quarter of a step. Returns none if the source has no repeats.
+// How many columns it is from one to its repeat, whose center is 360 degrees away to within the
+// allowance. Returns none if the source has no repeats.
 pub fn Grid.repeat_distance(self) -> Count? {
   claim if result is some(apart) { apart < @width and @is_a_turn(apart) }
   claim every apart in 1..@width {
@@ -83,12 +91,12 @@ pub fn Grid.repeat_distance(self) -> Count? {
 
   turn = 360.0 / @step.longitude
   apart = try Count.of(try turn.round().to_int())
-  if apart < @width and (F64(apart) - turn).abs() <= farthest_repeat { apart } else { none }
+  if apart < @width and (F64(apart) - turn).abs() <= with_allowance(0.0) { apart } else { none }
 }
 
-// The rim is the outer half of an edge cell, and up to another quarter on the way to a pole. A few
+// The rim is the outer half of an edge cell, and on the way to a pole, the allowance too. A few
 // more ticks leave room for rounding.
-const widest_rim = ticks_per_cell / 4 * 3 + 100
+const widest_rim = half_cell + (to_ticks(allowance) else panic("it's less than a cell")) + 100
 
 pub type Ticks = Int where 0 <= it < ticks_per_cell
 pub type RimTicks = Int where 0 <= it <= widest_rim
@@ -231,7 +239,7 @@ fn Grid.ticks_east(self, degrees: F64) -> Int? {
   }
 
   last = (@width - 1) * ticks_per_cell
-  extent = F64(@width - 1) * @step.longitude
+  extent = @first_to_last()
   if degrees <= extent {
     column = degrees / @step.longitude
     prove if is_precise { 0.0 <= column <= 1e9 }
@@ -247,7 +255,7 @@ fn Grid.ticks_east(self, degrees: F64) -> Int? {
   // The point is in the gap that leads east from the last column around to the first.
   if not @has_seam() { return none }
 
-  gap = 360.0 - extent
+  gap = @last_to_first()
   share = (degrees - extent) / gap
   proof share_is_bounded(degrees, extent)
   prove if is_precise { gap >= 1e-6 }
@@ -270,7 +278,7 @@ fn Grid.locate_in_rim(self, east: F64) -> Span? {
   }
 
   last = @width - 1
-  if @ticks_into_rim(east - F64(last) * @step.longitude) is some(beyond) {
+  if @ticks_into_rim(east - @first_to_last()) is some(beyond) {
     return Span { before: last, after: last, ticks: 0, beyond }
   }
 

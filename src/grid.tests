@@ -131,6 +131,11 @@ test "rounding doesn't decide for a source that's just a quarter of a cell short
   expect Grid(height, 1, at(0.0, 0.0), at(360.0 / (F64(height) + 0.25), step)).has_seam()
 }
 
+test "the allowance gives the very limits that the claims spell out" {
+  expect [0.0, 0.5, 1.0].map(with_allowance) == [0.250000001, 0.750000001, 1.250000001]
+  expect widest_rim == (3 << 22) + 100
+}
+
 test "each center is found in its own cell, despite rounding" {
   grid = Grid(3600, 1799, at(-179.95, -89.9), at(0.1, 0.1))
   for column in 0..3600 {

@@ -78,7 +78,6 @@ pub fn Grid.longitudes_of(self, run: Run, column: Int) -> Interval {
 fn Grid.western_border(self, column: Int) -> F64 {
   if 0 < column < @width { return min((F64(column) - 0.5) * @step.longitude, 360.0) }
 
-  extent = F64(@width - 1) * @step.longitude
-  rim = if @has_seam() { max(360.0 - extent, 0.0) / 2.0 } else { @step.longitude / 2.0 }
-  if column == 0 { -rim } else { min(extent + rim, 360.0) }
+  rim = if @has_seam() { max(@last_to_first(), 0.0) / 2.0 } else { @step.longitude / 2.0 }
+  if column == 0 { -rim } else { min(@first_to_last() + rim, 360.0) }
 }
