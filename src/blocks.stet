@@ -1,14 +1,11 @@
 // Divides a raster's rows into the blocks that are read and cached as a whole.
-import ./grid { Count, Index }
+import ./grid { Count, Index, Indexes }
 
 // Large enough that a read's fixed cost doesn't matter.
 const preferred_block_size = 256 * 1024
 
 // Every block has `rows_per_block` rows, but for the last, which may have fewer.
 pub data Blocks { height: Count, rows_per_block: Count }
-
-// `end` is one past the last row.
-pub data RowRange { first: Int, end: Int }
 
 pub data BudgetTooSmall { needed: Int }
 
@@ -39,19 +36,19 @@ pub fn Blocks.index_of(self, row: Index) -> Index {
   row / @rows_per_block
 }
 
-pub fn Blocks.rows_of(self, block: Index) -> RowRange {
+pub fn Blocks.rows_of(self, block: Index) -> Indexes {
   claim 0 <= result.first and result.end <= @height
   claim result.end - result.first <= @rows_per_block
   claim never panics
 
   first = block * @rows_per_block
-  RowRange { first, end: min(first + @rows_per_block, @height) }
+  Indexes { first, end: min(first + @rows_per_block, @height) }
 }
 
 test "the last block has the rows that are left" {
   blocks = Blocks { height: 10, rows_per_block: 4 }
   expect [0, 3, 4, 9].map(row => blocks.index_of(row)) == [0, 0, 1, 2]
-  expect blocks.rows_of(2) == RowRange { first: 8, end: 10 }
+  expect blocks.rows_of(2) == Indexes { first: 8, end: 10 }
 }
 
 test "blocks shrink to suit the budget, down to one row" {

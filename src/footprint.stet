@@ -1,5 +1,5 @@
 // Where a target cell lies in the source, and how much of each source cell it overlaps.
-import ./grid { Grid, Index, Indexes, Run }
+import ./grid { Grid, Index, Indexes, Run, no_indexes }
 import ./outline { Outline }
 import ./sphere { Bounds, Interval, Poles, pole_to_pole }
 
@@ -57,8 +57,8 @@ fn turned(cell: Bounds, poles: Poles) -> Bounds {
   }
 }
 
-// The source's rows that the cell may overlap, or none if it's outside the source.
-pub fn Footprint.rows_in(self, source: Grid) -> Indexes? {
+// The source's rows that the cell may overlap. It's an empty range if the cell is outside.
+pub fn Footprint.rows_in(self, source: Grid) -> Indexes {
   var reach: Interval? = none
   for shape in @shapes {
     Bounds { longitudes, latitudes } = shape.bounds()
@@ -67,9 +67,8 @@ pub fn Footprint.rows_in(self, source: Grid) -> Indexes? {
   }
 
   // A row that's only touched needn't be read.
-  Interval { low, high } = try reach
+  Interval { low, high } = reach else return no_indexes
   rows = source.rows_in(Interval { low: low + @touch, high: high - @touch })
-  if rows.size() == 0 { return none }
   if source.has_seam() { rows } else { @trimmed(rows, source) }
 }
 

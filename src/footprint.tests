@@ -8,7 +8,7 @@ fn poles_at(pole: Point) -> Poles { Rotation.to_geographic(pole).poles }
 // The area on each source cell that has any, by its column and row.
 fn Footprint.areas(self, source: Grid) -> Map<(Int, Int), F64> {
   var areas = Map<(Int, Int), F64>()
-  rows = @rows_in(source) else return areas
+  rows = @rows_in(source)
   for row in rows.first..rows.end {
     for Overlap { column, area } in @overlaps(source, row, 0, 1 << 40) {
       if area != 0.0 { areas.get_or_insert((column, row), 0.0) += area }
@@ -94,7 +94,7 @@ test "a cell that's outside the source needs no rows" {
   source = Grid(3, 3, at(0.0, 0.0), at(1.0, 1.0))
   poles = poles_at(at(180.0, each(90.0, 89.9)))
   center = each(at(10.0, 1.0), at(1.0, 10.0), at(1.0, -10.0))
-  expect Footprint(target_cell(center, at(1.0, 1.0)), poles).rows_in(source) is none
+  expect Footprint(target_cell(center, at(1.0, 1.0)), poles).rows_in(source) == no_indexes
 }
 
 test "a row's overlaps are the same when they're listed a few at a time" {
@@ -213,7 +213,7 @@ test "source cells that narrow to a hair at their pole still count in full" {
 
 // How many overlaps a cell has to work out, which is where the time goes.
 fn Footprint.work(self, source: Grid) -> Int {
-  rows = @rows_in(source) else return 0
+  rows = @rows_in(source)
   var work = 0
   for row in rows.first..rows.end { work += @overlaps(source, row, 0, 1 << 40).size }
   work
@@ -270,7 +270,7 @@ test "over a regional source, a strip needs hardly more rows than it overlaps, a
     footprint.overlaps(source, row, 0, 1 << 40).any(overlap => overlap.area > 0.0)
   })
 
-  rows = footprint.rows_in(source) else Indexes { first: 0, end: 0 }
+  rows = footprint.rows_in(source)
   expect overlapped.all(row => rows.first <= row < rows.end)
 
   span = if overlapped.is_empty() { 0 } else { overlapped[overlapped.size - 1] - overlapped[0] + 1 }

@@ -7,6 +7,13 @@ part grid_areas, grid_terms
 pub type Count = Int where 1 <= it <= 1_000_000_000, "must be from 1 to 1,000,000,000"
 pub type Index = Int where 0 <= it < 1_000_000_000
 
+// Adjacent rows or columns. `end` is one past the last.
+pub data Indexes { first: Int, end: Int }
+
+pub const no_indexes = Indexes { first: 0, end: 0 }
+
+pub fn Indexes.size(self) -> Int { @end - @first }
+
 // Positions are rounded to ticks, which are as fine as a 32-bit float's digits. That drops the
 // rotation's rounding noise, so a point on a cell's center needs none of that cell's neighbors.
 pub const ticks_per_cell = 1 << 24

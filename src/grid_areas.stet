@@ -24,17 +24,10 @@ pub fn Grid.band_of(self, row: Index) -> Interval {
   band
 }
 
-// `end` is one past the last.
-pub data Indexes { first: Int, end: Int }
-
-pub fn Indexes.size(self) -> Int { @end - @first }
-
 // The source's rows that may have some of these latitudes.
 pub fn Grid.rows_in(self, latitudes: Interval) -> Indexes {
   owned = @band_of(0).joined(@band_of(@height - 1))
-  if latitudes.high < owned.low or latitudes.low > owned.high {
-    return Indexes { first: 0, end: 0 }
-  }
+  if latitudes.high < owned.low or latitudes.low > owned.high { return no_indexes }
 
   from = (latitudes.low - @first.latitude) / @step.latitude
   to = (latitudes.high - @first.latitude) / @step.latitude

@@ -1,8 +1,8 @@
 // The source raster, whose rows are read on demand and cached in blocks.
 import io
 import lru { Lru }
-import ./blocks { Blocks, RowRange }
-import ./grid { Index, Position }
+import ./blocks { Blocks }
+import ./grid { Index, Indexes, Position }
 import ./interruption
 import ./raster { Header }
 import ./sampling { Neighbors }
@@ -36,7 +36,7 @@ pub spec fn Source.mirrors(self, contents: [u8]) -> Bool {
   }
 }
 
-spec fn is_block_of(contents: [u8], header: Header, rows: RowRange, bytes: [u8]) -> Bool {
+spec fn is_block_of(contents: [u8], header: Header, rows: Indexes, bytes: [u8]) -> Bool {
   start = 52 + 4 * rows.first * header.grid.width
   start + bytes.size <= contents.size and bytes == contents[start..start + bytes.size]
 }
@@ -155,7 +155,7 @@ fn Source.load(edit self, block: Index) -> Int {
 
   interruption.check()
   rows = @blocks.rows_of(block)
-  size = (rows.end - rows.first) * @header.row_size()
+  size = rows.size() * @header.row_size()
   bytes = @file.read_exact(@header.row_offset(rows.first), size) else fail @file.error(:changed)
   @blocks_read += 1
   _ = @cache.put(block, bytes, weight: size)

@@ -51,8 +51,7 @@ pub fn Sweep.new(batch: Batch, step_size: StepSize = StepSize {}) -> Sweep {
 
   cells = parallel.filled_by(batch.size, offset => {
     footprint = batch.footprint(offset)
-    rows = footprint.rows_in(batch.source.grid) else Indexes { first: 0, end: 0 }
-    Progress { area: footprint.area, rows, tally: Tally() }
+    Progress { area: footprint.area, rows: footprint.rows_in(batch.source.grid), tally: Tally() }
   })
 
   var waiting = List<Int>()
