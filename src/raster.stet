@@ -48,18 +48,18 @@ spec fn has_point(contents: [u8], at: Int, point: Point) -> Bool {
 }
 
 // What a file with this header holds at a column and a row, or none if that's missing or outside.
-spec fn Header.stored_in(self, contents: [u8], column: Int, row: Index) -> F32? {
+spec fn Header.own_cell_in(self, contents: [u8], column: Int, row: Index) -> F32? {
   if not (0 <= column < @grid.width) { return none }
   decode_cell(try contents.le32(52 + 4 * (row * @grid.width + column)), @marker)
 }
 
 // The value that counts there: the cell's own, or else its earlier repeat's, or else its later
 // one's.
-pub spec fn Header.cell_in(self, contents: [u8], column: Index, row: Index) -> F32? {
-  if @stored_in(contents, column, row) is some(own) { return own }
+pub spec fn Header.cell_or_repeat_in(self, contents: [u8], column: Index, row: Index) -> F32? {
+  if @own_cell_in(contents, column, row) is some(own) { return own }
 
   apart = try @grid.repeat_distance()
-  @stored_in(contents, column - apart, row) else @stored_in(contents, column + apart, row)
+  @own_cell_in(contents, column - apart, row) else @own_cell_in(contents, column + apart, row)
 }
 
 // The bytes that a file with this header holds for a row.
@@ -78,26 +78,29 @@ pub fn Header.row_size(self) -> Int { @grid.width * cell_size }
 pub fn Header.row_offset(self, row: Int) -> Int { header_size + row * @row_size() }
 
 // Reads a cell from the bytes of its row. Returns none if it's missing, and so are any repeats.
-pub fn Header.cell(self, bytes: [u8], column: Index) -> F32? {
+pub fn Header.cell_or_repeat(self, bytes: [u8], column: Index) -> F32? {
   require column < @grid.width
 
   claim every contents: List<u8> {
     every row: Index {
-      if @has_row(contents, row, bytes) { identical(result, @cell_in(contents, column, row)) }
+      if @has_row(contents, row, bytes) {
+        identical(result, @cell_or_repeat_in(contents, column, row))
+      }
     }
   }
 
-  if @stored(bytes, column) is some(own) { return own }
+  if @own_cell(bytes, column) is some(own) { return own }
 
   apart = try @grid.repeat_distance()
-  if column >= apart and @stored(bytes, column - apart) is some(earlier) { return earlier }
-  if column + apart < @grid.width { @stored(bytes, column + apart) } else { none }
+  if column >= apart and @own_cell(bytes, column - apart) is some(earlier) { return earlier }
+  if column + apart < @grid.width { @own_cell(bytes, column + apart) } else { none }
 }
 
-fn Header.stored(self, bytes: [u8], column: Index) -> F32? {
+// Returns none if the cell itself is missing, whatever its repeats hold.
+fn Header.own_cell(self, bytes: [u8], column: Index) -> F32? {
   claim every contents: List<u8> {
     every row: Index {
-      if @has_row(contents, row, bytes) { identical(result, @stored_in(contents, column, row)) }
+      if @has_row(contents, row, bytes) { identical(result, @own_cell_in(contents, column, row)) }
     }
   }
 

@@ -63,7 +63,7 @@ test "a missing cell takes its earlier repeat's value, or else its later one's" 
   row = encode_cells([none, 1.0, 2.0, none, 3.0, none, none], header.marker)
 
   // The last cell is two turns from the 3.
-  expect List.filled_by(7, column => header.cell(row, column))
+  expect List.filled_by(7, column => header.cell_or_repeat(row, column))
     == [1.0, 1.0, 2.0, 2.0, 3.0, 3.0, none]
 }
 

@@ -144,8 +144,8 @@ fn sweep_all(edit source: Source, batch: Batch) -> Sweep {
       }
     }
 
-    source.fetch_row(row)
-    pass.step(source.fetched_row(row))
+    fetched = source.fetch_row(row)
+    pass.step(source.bytes_of(fetched))
     spec steps += 1
     interruption.check()
   }
@@ -303,11 +303,11 @@ pub proof fn missing_is_never_blended(
   spec columns = [at.columns.before, at.columns.after]
   spec rows = [at.rows.before, at.rows.after]
   claim if any row in rows {
-    any column in columns { header.cell_in(contents, column, row) is none }
+    any column in columns { header.cell_or_repeat_in(contents, column, row) is none }
   } {
     written == header.marker.bits() or any row in rows {
       any column in columns {
-        header.cell_in(contents, column, row) is some(value) and written == value.bits()
+        header.cell_or_repeat_in(contents, column, row) is some(value) and written == value.bits()
       }
     }
   }
@@ -336,7 +336,9 @@ pub proof fn whole_sphere_has_no_holes(
   require header.grid.is_whole_sphere()
   require point.longitude.abs() <= 360.0, point.latitude.abs() <= 90.0
   require every column in 0..header.grid.width {
-    every row in 0..header.grid.height { header.cell_in(contents, column, row) is not none }
+    every row in 0..header.grid.height {
+      header.cell_or_repeat_in(contents, column, row) is not none
+    }
   }
 
   claim if header.grid.locate(point) returns at {

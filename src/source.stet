@@ -82,57 +82,54 @@ pub fn Source.neighbors(edit self, position: Position) -> Neighbors {
   _ = @cache.find_index(@blocks.index_of(rows.after))
 
   cells = [
-    @cell(columns.before, rows.before),
-    @cell(columns.after, rows.before),
-    @cell(columns.before, rows.after),
-    @cell(columns.after, rows.after),
+    @cell_or_repeat(columns.before, rows.before),
+    @cell_or_repeat(columns.after, rows.before),
+    @cell_or_repeat(columns.before, rows.after),
+    @cell_or_repeat(columns.after, rows.after),
   ]
 
   Neighbors { cells, across: columns.offset(), down: rows.offset() }
 }
 
-// Returns none for a missing cell.
-fn Source.cell(edit self, column: Index, row: Index) -> F32? {
+// Returns none if the cell is missing, and so are any repeats.
+fn Source.cell_or_repeat(edit self, column: Index, row: Index) -> F32? {
   require column < @header.grid.width, row < @header.grid.height
 
   claim @has_same_file_as(old self)
   claim every contents: List<u8> {
     if succeeds and (old self).mirrors(contents) and @has_read(contents) {
-      @mirrors(contents) and identical(result, @header.cell_in(contents, column, row))
+      @mirrors(contents) and identical(result, @header.cell_or_repeat_in(contents, column, row))
+    }
+  }
+
+  fetched = @fetch_row(row)
+  @header.cell_or_repeat(@bytes_of(fetched), column)
+}
+
+// Where a row is in the cache, until the next fetch.
+pub type FetchedRow { slot: Int, start: Int }
+
+// Brings a row into the cache, if it isn't there yet. This and `bytes_of` are inline, since
+// sampling calls them four times for each cell.
+pub inline fn Source.fetch_row(edit self, row: Index) -> FetchedRow {
+  require row < @header.grid.height
+
+  claim @has_same_file_as(old self)
+  claim every contents: List<u8> {
+    if succeeds and (old self).mirrors(contents) and @has_read(contents) {
+      @mirrors(contents)
+        and if @bytes_of(result) returns bytes { @header.has_row(contents, row, bytes) }
     }
   }
 
   block = @blocks.index_of(row)
   slot = @cache.find_index(block) else @load(block)
-  start = (row - @blocks.rows_of(block).first) * @header.row_size()
-  @header.cell(@cache.value(slot)[start..start + @header.row_size()], column)
+  FetchedRow { slot, start: (row - @blocks.rows_of(block).first) * @header.row_size() }
 }
 
-// Brings a row into the cache, where it stays until the next read.
-pub fn Source.fetch_row(edit self, row: Index) {
-  require row < @header.grid.height
-
-  claim @has_same_file_as(old self)
-  claim every contents: List<u8> {
-    if succeeds and (old self).mirrors(contents) and @has_read(contents) { @mirrors(contents) }
-  }
-
-  block = @blocks.index_of(row)
-  _ = @cache.find_index(block) else @load(block)
-}
-
-// Returns the bytes of the row that was just fetched.
-pub fn Source.fetched_row(self, row: Index) -> [u8] {
-  require row < @header.grid.height
-
-  claim every contents: List<u8> {
-    if @mirrors(contents) { @header.has_row(contents, row, result) }
-  }
-
-  block = @blocks.index_of(row)
-  slot = @cache.peek_index(block) else panic("the row was just fetched")
-  start = (row - @blocks.rows_of(block).first) * @header.row_size()
-  @cache.value(slot)[start..start + @header.row_size()]
+// This is a call of its own, since a function that changes the cache can't return a part of it.
+pub inline fn Source.bytes_of(self, row: FetchedRow) -> [u8] {
+  @cache.value(row.slot)[row.start..row.start + @header.row_size()]
 }
 
 // Reads a block into the cache, and returns its slot there.
@@ -166,10 +163,10 @@ fn Source.load(edit self, block: Index) -> Int {
 pub spec fn neighbors_in(contents: [u8], header: Header, position: Position) -> Neighbors {
   Position { columns, rows } = position
   cells = [
-    header.cell_in(contents, columns.before, rows.before),
-    header.cell_in(contents, columns.after, rows.before),
-    header.cell_in(contents, columns.before, rows.after),
-    header.cell_in(contents, columns.after, rows.after),
+    header.cell_or_repeat_in(contents, columns.before, rows.before),
+    header.cell_or_repeat_in(contents, columns.after, rows.before),
+    header.cell_or_repeat_in(contents, columns.before, rows.after),
+    header.cell_or_repeat_in(contents, columns.after, rows.after),
   ]
 
   Neighbors { cells, across: columns.ticks - columns.beyond, down: rows.ticks - rows.beyond }

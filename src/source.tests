@@ -22,7 +22,7 @@ test "any reads give the file's cells, within any budget" (reads: [(Column, Row)
   var source = Source(file, budget)
   for (column, row) in reads {
     expected: F32? = if (column, row) == (1, 4) { none } else { F32(10 * row + column) }
-    expect source.cell(column, row) == expected
+    expect source.cell_or_repeat(column, row) == expected
     expect source.cache.entries.sum(entry => entry.value.size) <= budget
   }
 }
@@ -31,8 +31,8 @@ test "any rows are the file's, within any budget" (rows: [Row], budget: Budget) 
   file = open_numbered()
   var source = Source(file, budget)
   for row in rows {
-    source.fetch_row(row)
-    expect source.fetched_row(row) == Fs.files["numbered"][52 + row * row_size..][..row_size]
+    fetched = source.fetch_row(row)
+    expect source.bytes_of(fetched) == Fs.files["numbered"][52 + row * row_size..][..row_size]
     expect source.cache.entries.sum(entry => entry.value.size) <= budget
   }
 }
@@ -43,7 +43,7 @@ test "blocks are read on demand, and the least recently used one is evicted" {
   expect source.blocks_read == 0
 
   for (row, blocks_read) in [(0, 1), (0, 1), (1, 2), (0, 2), (2, 3), (0, 3), (1, 4)] {
-    _ = source.cell(0, row)
+    _ = source.cell_or_repeat(0, row)
     expect source.blocks_read == blocks_read
   }
 }
@@ -56,7 +56,7 @@ test "the cache keeps as many blocks as fit in the budget, and no more" {
 
   for (budget, blocks_read) in [(1 << 20, 4), ((1 << 20) - 1, 8)] {
     var source = Source(file, budget)
-    for visit in 0..8 { _ = source.cell(0, visit % 4) }
+    for visit in 0..8 { _ = source.cell_or_repeat(0, visit % 4) }
     expect source.blocks_read == blocks_read
   }
 }
@@ -74,5 +74,5 @@ test "a file that's cut short after it was opened is an error" {
   file = open_numbered()
   var source = Source(file, 2 * row_size)
   io.open_to_write("numbered").resize(60)
-  expect source.cell(0, 6) fails io.Error { reason: :changed, .. }
+  expect source.cell_or_repeat(0, 6) fails io.Error { reason: :changed, .. }
 }

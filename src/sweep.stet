@@ -126,7 +126,7 @@ fn Progress.advanced(
   overlaps = batch.overlaps(offset, Window { row, skip: @overlaps_done, limit })
   var tally = @tally
   for overlap in overlaps {
-    tally.add(batch.source.cell(bytes, overlap.column), overlap.area)
+    tally.add(batch.source.cell_or_repeat(bytes, overlap.column), overlap.area)
   }
 
   if overlaps.size < limit {

@@ -9,7 +9,7 @@ spec fn Batch.overlaps_only(self, contents: [u8], offset: Int, range: ValueRange
     if @overlaps(offset, window) returns overlaps {
       every overlap in overlaps {
         if overlap.area > 0.0
-            and @source.cell_in(contents, overlap.column, window.row) is some(value) {
+            and @source.cell_or_repeat_in(contents, overlap.column, window.row) is some(value) {
           range.low <= value <= range.high
         }
       }
