@@ -57,30 +57,18 @@ fn convert(
   proved require job.also_cover == (cover_path is not none)
 
   // Only the target and the cover are written, and only once they're known not to be the source.
-  claim never uses files except [files.read, io.save_or_print, outputs.save_in_turn]
-  claim before io.save_or_print(out, _) {
-    (identical(out, some(target_path)) or identical(out, cover_path))
-      and any io.is_same_file(first, second) returned same {
-        identical(first, source_path) and identical(some(second), out) and not same
-      }
-  }
-
-  claim before outputs.save_in_turn(out, _) {
-    identical(out, target_path) and any io.is_same_file(first, second) returned same {
-      identical(first, source_path) and identical(second, out) and not same
-    }
+  claim never uses files except [files.read, outputs.save]
+  claim before outputs.save(target, cover, _) {
+    identical(target, target_path)
+      and identical(cover, cover_path)
+      and were_found_different(source_path, target)
+      and if cover is some(path) { were_found_different(source_path, path) }
   }
 
   // Nothing is written if one output would spoil the other.
-  claim before io.save_or_print(_, _) {
-    cover_path is none or any outputs.collide(first, second) returned collides {
-      identical(first, target_path) and identical(some(second), cover_path) and not collides
-    }
-  }
-
-  claim before outputs.save_in_turn(_, _) {
-    any outputs.collide(first, second) returned collides {
-      identical(first, target_path) and identical(some(second), cover_path) and not collides
+  claim before outputs.save(target, cover, _) {
+    cover is none or any outputs.collide(first, second) returned collides {
+      identical(first, target) and identical(some(second), cover) and not collides
     }
   }
 
@@ -116,6 +104,13 @@ fn convert(
   })
 
   stats
+}
+
+// Whether the system has said that these two paths don't lead to one file.
+spec fn were_found_different(source: Path, output: Path) -> Bool {
+  any io.is_same_file(first, second) returned same {
+    identical(first, source) and identical(second, output) and not same
+  }
 }
 
 fn refuse(message: LogLine) -> u8 { cli.report(cli.invalid(name, message)) }

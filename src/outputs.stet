@@ -58,6 +58,13 @@ pub fn save<E>(
   cover: Path?,
   fill: fn(fn([u8]) fails io.Error, fn([u8]) fails io.Error) fails E | io.Error,
 ) fails E | io.Error {
+  // No file but these two is written, and a turn is only taken when there's a cover.
+  claim never uses files except [files.read, io.save_or_print, save_in_turn, fill]
+  claim before save_in_turn(out, _) { identical(out, target) and cover is not none }
+  claim before io.save_or_print(out, _) {
+    out is not none and (identical(out, some(target)) or identical(out, cover))
+  }
+
   cover_path = cover else return io.save_or_print(target, add => fill(add, _ => {}))
 
   destination = Destination.of(target)
@@ -75,7 +82,7 @@ pub fn save<E>(
 //
 // The turn is the hidden draft that becomes the file. A lock would need a file that already exists
 // or access to the whole folder, and `io.update` would need the raster in memory.
-pub fn save_in_turn<E>(path: Path, fill: fn(fn([u8]) fails io.Error) fails E | io.Error)
+fn save_in_turn<E>(path: Path, fill: fn(fn([u8]) fails io.Error) fails E | io.Error)
     fails E | io.Error {
   // A folder's handle is only good for one name, and that's the one that the path leads to.
   claim never uses files except [
