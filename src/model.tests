@@ -1,7 +1,7 @@
 // A slow model of a whole run, which shares no code with the tool. It rotates by spherical
 // trigonometry. It samples by looking at every source cell, and averages by numerical integration.
 import ./options { Coordinates }
-import ./sampling { Fallback, Method }
+import ./sampling { Fallback, Interpolation }
 
 pub table Region  | west: F64 | south: F64 | east_step: F64 | north_step: F64 | is_global: Bool {
   globe           | -157.5    | -75.0      | 45.0           | 30.0            | true
@@ -36,7 +36,7 @@ pub data Case {
   to: Coordinates,
   pole_longitude: PoleLongitude,
   pole_latitude: PoleLatitude,
-  method: Method,
+  method: Interpolation,
   fallback: Fallback,
 }
 

@@ -2,7 +2,7 @@
 import cli
 import settings
 import ./grid { Count, Grid }
-import ./reproject { Job, Sampler }
+import ./reproject { Job, Recipe, Sampler }
 import ./sampling { Fallback }
 import ./sphere { Point, Rotation }
 import ./tally { Share }
@@ -44,7 +44,7 @@ pub Options is cli.Cli {
 }
 
 pub spec fn Options.asks_for(self, job: Job) -> Bool {
-  @asks_for_method(job.method)
+  @asks_for_recipe(job.recipe)
     and job.also_cover == (@cover is not none)
     and job.target.width == @size.width
     and job.target.height == @size.height
@@ -56,9 +56,9 @@ pub spec fn Options.asks_for(self, job: Job) -> Bool {
     })
 }
 
-spec fn Options.asks_for_method(self, method: reproject.Method) -> Bool {
-  match method {
-    :at_center(sampler) => (@method, sampler.method) is (:bilinear, :bilinear)
+spec fn Options.asks_for_recipe(self, recipe: Recipe) -> Bool {
+  match recipe {
+    :at_center(sampler) => (@method, sampler.interpolation) is (:bilinear, :bilinear)
         | (:nearest, :nearest)
       and sampler.fallback == (@fallback else :nearest)
     :over_area(:mean(min_cover)) => @method == :area and min_cover == (@min_cover else 1.0)
@@ -78,9 +78,9 @@ pub fn Options.job(self) -> Job {
       :geographic => to_geographic.inverse()
       :rotated => to_geographic
     },
-    method: match @method {
-      :bilinear => :at_center(Sampler { method: :bilinear, fallback })
-      :nearest => :at_center(Sampler { method: :nearest, fallback })
+    recipe: match @method {
+      :bilinear => :at_center(Sampler { interpolation: :bilinear, fallback })
+      :nearest => :at_center(Sampler { interpolation: :nearest, fallback })
       :area => :over_area(:mean(@min_cover else 1.0))
       :cover => :over_area(:cover)
     },
@@ -89,6 +89,8 @@ pub fn Options.job(self) -> Job {
 }
 
 pub type Coordinates = geographic | rotated
+
+// What --method chooses. With the options that belong to it, it makes a Recipe.
 pub type Method = bilinear | nearest | area | cover
 
 pub data Degrees { point: Point }

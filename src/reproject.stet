@@ -13,14 +13,15 @@ import ./tally { Measure }
 
 // `to_source` takes the target's coordinates to the source's. With `also_cover`, the job gives a
 // second raster, which holds the covers.
-pub data Job { target: Grid, to_source: Rotation, method: Method, also_cover: Bool = false }
-  where not also_cover or method is :over_area(_)
+pub data Job { target: Grid, to_source: Rotation, recipe: Recipe, also_cover: Bool = false }
+  where not also_cover or recipe is :over_area(_)
 
-pub type Method = at_center(Sampler) | over_area(Measure)
+// How each cell of a raster is worked out.
+pub type Recipe = at_center(Sampler) | over_area(Measure)
 
-// The marker of the raster that a method gives. No cover may equal it, or it would have to be
+// The marker of the raster that a recipe gives. No cover may equal it, or it would have to be
 // moved.
-fn Method.marker(self, source_marker: F32) -> F32 {
+fn Recipe.marker(self, source_marker: F32) -> F32 {
   claim self is :over_area(:cover) or identical(result, source_marker)
   claim identical(result, source_marker) or (0.0 <= source_marker <= 1.0 and result == 2.0)
   claim if self is :over_area(:cover) { not (0.0 <= result <= 1.0) }
@@ -28,7 +29,7 @@ fn Method.marker(self, source_marker: F32) -> F32 {
   if self is :over_area(:cover) and 0.0 <= source_marker <= 1.0 { 2.0 } else { source_marker }
 }
 
-pub data Sampler { method: sampling.Method, fallback: Fallback }
+pub data Sampler { interpolation: sampling.Interpolation, fallback: Fallback }
 
 // One target row curves across many source rows, often more than the cache holds, so visiting the
 // cells in their own order would read those blocks again for every row. Instead, each batch of
@@ -46,11 +47,11 @@ pub fn Job.run(
 ) -> Int {
   require 1 <= batch_size <= cells_per_batch
 
-  // The target is the same with or without the covers, and those are what their own method gives.
+  // The target is the same with or without the covers, and those are what their own recipe gives.
   spec pieces = 1 + (@target.width * @target.height).ceil_div(batch_size)
   claim if succeeds { write.calls.size == pieces }
   claim before write(bytes, _) {
-    @is_piece(@method, old source, batch_size, write.calls.size, bytes)
+    @is_piece(@recipe, old source, batch_size, write.calls.size, bytes)
   }
 
   claim if succeeds and @also_cover { write_cover.calls.size == pieces }
@@ -62,8 +63,8 @@ pub fn Job.run(
   // Only `load` reads the source, so a run checks for a signal between any two reads.
   claim never uses files except [Source.load, add, add_cover]
 
-  marker = @method.marker(source.header.marker)
-  covers_marker = Method.over_area(:cover).marker(source.header.marker)
+  marker = @recipe.marker(source.header.marker)
+  covers_marker = Recipe.over_area(:cover).marker(source.header.marker)
   write(Header { grid: @target, marker }.encode(), add)
   if @also_cover {
     write_cover(Header { grid: @target, marker: covers_marker }.encode(), add_cover)
@@ -82,7 +83,7 @@ pub fn Job.run(
 
     start = batch * batch_size
     size = min(batch_size, total - start)
-    cells = match @method {
+    cells = match @recipe {
       :at_center(sampler) => {
         positions = @positions_in(source.header.grid, start, size)
 
@@ -205,7 +206,7 @@ fn Sampler.sample_all(
     }
 
     position = positions[visit.cell] else panic("only cells inside the source are visited")
-    cells[visit.cell] = sampling.sample(source.neighbors(position), @method, @fallback)
+    cells[visit.cell] = sampling.sample(source.neighbors(position), @interpolation, @fallback)
   }
 
   cells
@@ -230,18 +231,18 @@ spec fn has_visit(visits: [Visit], cell: Int) -> Bool {
   any visit in visits { visit.cell == cell }
 }
 
-// Whether these bytes are the piece numbered `index` of the raster that a method gives. The header
+// Whether these bytes are the piece numbered `index` of the raster that a recipe gives. The header
 // is first, and then each batch in turn, with what the file gives for its cells.
 spec fn Job.is_piece(
   self,
-  method: Method,
+  recipe: Recipe,
   source: Source,
   batch_size: Int,
   index: Int,
   bytes: [u8],
 ) -> Bool {
   header = source.header
-  marker = method.marker(header.marker)
+  marker = recipe.marker(header.marker)
   if index == 0 {
     bytes.size == 52 and Header { grid: @target, marker }.begins(bytes)
   } else {
@@ -249,7 +250,7 @@ spec fn Job.is_piece(
     size = min(batch_size, @target.width * @target.height - first)
     bytes.size == 4 * size and every contents: List<u8> {
       if source.mirrors(contents) and source.has_read(contents) {
-        match method {
+        match recipe {
           :at_center(sampler) => every offset in 0..bytes.size / 4 {
             position = @position_of(header.grid, first + offset)
             bytes.le32(4 * offset) == sampler.bits_at(contents, header, position)
@@ -284,7 +285,7 @@ spec fn Job.position_of(self, source_grid: Grid, cell: Int) -> Position? {
 
 // What the source file gives at a position. Neither the cache nor the batches come into it.
 spec fn Sampler.value_at(self, contents: [u8], header: Header, position: Position?) -> F32? {
-  sampling.sample(neighbors_in(contents, header, try position), @method, @fallback)
+  sampling.sample(neighbors_in(contents, header, try position), @interpolation, @fallback)
 }
 
 spec fn Sampler.bits_at(self, contents: [u8], header: Header, position: Position?) -> u32 {

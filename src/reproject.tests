@@ -11,12 +11,12 @@ type BatchSize = Int where 1 <= it <= 200
 data Outcome { file: List<u8>, covers: List<u8>, missing: Int, blocks_read: Int }
 
 fn run(case: Case, budget: Budget, batch_size: BatchSize) -> Outcome {
-  sampler = Sampler { method: case.method, fallback: case.fallback }
+  sampler = Sampler { interpolation: case.method, fallback: case.fallback }
   run_by(:at_center(sampler), case, budget, batch_size)
 }
 
 fn run_by(
-  method: Method,
+  recipe: Recipe,
   case: Case,
   budget: Budget,
   batch_size: BatchSize,
@@ -28,7 +28,7 @@ fn run_by(
   job = Job {
     target: Grid(15, 9, at(target_first.0, target_first.1), at(target_step.0, target_step.1)),
     to_source: if case.to == :geographic { rotation.inverse() } else { rotation },
-    method,
+    recipe,
     also_cover,
   }
 
@@ -53,8 +53,8 @@ test "budget and batch size never change a mean or a cover" (
   size: BatchSize,
 ) {
   for measure in [Measure.mean(0.5), :cover] {
-    method: Method = :over_area(measure)
-    expect run_by(method, case, budget, size).file == run_by(method, case, 400, 200).file
+    recipe: Recipe = :over_area(measure)
+    expect run_by(recipe, case, budget, size).file == run_by(recipe, case, 400, 200).file
   }
 }
 
@@ -64,7 +64,7 @@ test "the covers come with the means, and change nothing else" (
   size: BatchSize,
   min_cover: u8,
 ) {
-  mean: Method = :over_area(:mean(F64(min_cover) / 255.0))
+  mean: Recipe = :over_area(:mean(F64(min_cover) / 255.0))
   alone = run_by(mean, case, budget, size)
   covers = run_by(:over_area(:cover), case, 400, 200).file
   expect alone.covers.is_empty()

@@ -1,9 +1,9 @@
 // Works out a value from the source cells around a point.
 import ./grid { ColumnOffset, Offset, ticks_per_cell }
 
-pub type Method = bilinear | nearest
+pub type Interpolation = bilinear | nearest
 
-// What to do if a cell that the method needs is missing.
+// What to do if a cell that the interpolation needs is missing.
 pub type Fallback = nearest | missing
 
 // The four cells around a point, row by row, with none for a missing one. The point is `across`
@@ -14,20 +14,20 @@ pub data Neighbors { cells: [F32?; 4], across: ColumnOffset, down: Offset }
 // the nearest in the whole source.
 const one_cell_squared = ticks_per_cell * ticks_per_cell
 
-pub fn sample(neighbors: Neighbors, method: Method, fallback: Fallback) -> F32? {
+pub fn sample(neighbors: Neighbors, interpolation: Interpolation, fallback: Fallback) -> F32? {
   // Beside a missing cell, nothing is blended: a result is an exact copy of a valid cell.
   claim if has_missing(neighbors) and result is not none {
     any corner in 0..4 { identical(result, neighbors.cells[corner]) }
   }
 
-  // That cell is the nearest valid one, and the nearest method never gives anything else.
-  claim if (method == :nearest or has_missing(neighbors)) and result is not none {
+  // That cell is the nearest valid one, and `:nearest` never gives anything else.
+  claim if (interpolation == :nearest or has_missing(neighbors)) and result is not none {
     any corner in 0..4 {
       identical(result, neighbors.cells[corner]) and is_nearest_valid(neighbors, corner)
     }
   }
 
-  claim (result is none) == match (method, fallback) {
+  claim (result is none) == match (interpolation, fallback) {
     (_, :nearest) => not (any corner in 0..4 { is_valid_and_near(neighbors, corner) })
     (:bilinear, :missing) => has_missing(neighbors)
     (:nearest, :missing) => not (any corner in 0..4 { is_valid_and_nearest(neighbors, corner) })
@@ -39,7 +39,7 @@ pub fn sample(neighbors: Neighbors, method: Method, fallback: Fallback) -> F32? 
   // A blend never overflows, since an infinity would be read back as missing.
   claim if are_finite(neighbors) and result is some(value) { value.is_finite() }
 
-  if method == :bilinear and neighbors.cells is [some(a), some(b), some(c), some(d)] {
+  if interpolation == :bilinear and neighbors.cells is [some(a), some(b), some(c), some(d)] {
     upper = blend(a, b, neighbors.across)
     lower = blend(c, d, neighbors.across)
     prove if are_finite(neighbors) {
@@ -49,7 +49,7 @@ pub fn sample(neighbors: Neighbors, method: Method, fallback: Fallback) -> F32? 
     return F32(blend(upper, lower, neighbors.down))
   }
 
-  match (method, fallback) {
+  match (interpolation, fallback) {
     (_, :nearest) => neighbors.nearest_valid(one_cell_squared - 1)
     (:bilinear, :missing) => none
     (:nearest, :missing) => neighbors.nearest_valid(neighbors.least_squared_distance())

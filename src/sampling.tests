@@ -23,13 +23,13 @@ test "a missing neighbor gives the nearest valid cell, or a missing result" {
   expect sample(far_missing, :nearest, :missing) == 1.0
 
   near_missing = around([none, 2.0, 3.0, 4.0], 1, 2)
-  expect sample(near_missing, each(Method.all), :nearest) == 3.0
-  expect sample(near_missing, each(Method.all), :missing) is none
+  expect sample(near_missing, each(Interpolation.all), :nearest) == 3.0
+  expect sample(near_missing, each(Interpolation.all), :missing) is none
 }
 
 test "a valid cell that's a whole cell away or more isn't used" {
-  expect sample(around([none, none, none, 4.0], 2, 2), each(Method.all), :nearest) is none
-  expect sample(around([none, none, none, 4.0], 3, 3), each(Method.all), :nearest) == 4.0
+  expect sample(around([none, none, none, 4.0], 2, 2), each(Interpolation.all), :nearest) is none
+  expect sample(around([none, none, none, 4.0], 3, 3), each(Interpolation.all), :nearest) == 4.0
 }
 
 test "on the border of a valid cell and a missing one, nearest takes the valid one" {
