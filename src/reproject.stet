@@ -1,14 +1,14 @@
 // Fills the target grid, by rotating each cell into the source. There it's sampled at its center,
 // or averaged over its area.
 import io
-import parallel
+import ./batch { Batch }
 import ./grid { Grid, Position }
 import ./interruption
 import ./raster { Header }
 import ./sampling { Fallback }
 import ./source { Source, neighbors_in }
 import ./sphere { Rotation }
-import ./sweep { Batch, Sweep }
+import ./sweep { Sweep }
 import ./tally { Measure }
 
 // `to_source` takes the target's coordinates to the source's. With `also_cover`, the job gives a
@@ -72,27 +72,24 @@ pub fn Job.run(
 
   total = @target.width * @target.height
   var missing = 0
-  for batch in 0..total.ceil_div(batch_size) {
-    invariant write.calls.size == 1 + batch and source.has_same_file_as(old source)
-    invariant write_cover.calls.size == if @also_cover { 1 + batch } else { 0 }
+  for number in 0..total.ceil_div(batch_size) {
+    invariant write.calls.size == 1 + number and source.has_same_file_as(old source)
+    invariant write_cover.calls.size == if @also_cover { 1 + number } else { 0 }
     invariant every contents: List<u8> {
       if (old source).mirrors(contents) and (old source).has_read(contents) {
         source.mirrors(contents)
       }
     }
 
-    start = batch * batch_size
+    start = number * batch_size
     size = min(batch_size, total - start)
+    batch = Batch { target: @target, to_source: @to_source, source: source.header, start, size }
     cells = match @recipe {
-      :at_center(sampler) => {
-        positions = @positions_in(source.header.grid, start, size)
-
-        // Every other batch runs backward, so that it begins among the blocks that are still
-        // cached.
-        sampler.sample_all(edit source, positions, backward: batch % 2 == 1)
-      }
+      // Every other batch runs backward, so that it begins among the blocks that are still cached.
+      :at_center(sampler) =>
+        sampler.sample_all(edit source, batch.positions(), backward: number % 2 == 1)
       :over_area(measure) => {
-        pass = sweep_all(edit source, @batch(source.header, start, size))
+        pass = sweep_all(edit source, batch)
         if @also_cover {
           write_cover(raster.encode_cells(pass.results(:cover), covers_marker), add_cover)
         }
@@ -113,10 +110,6 @@ pub fn Job.run(
 fn write(bytes: [u8], add: fn([u8]) fails io.Error) { add(bytes) }
 fn write_cover(bytes: [u8], add: fn([u8]) fails io.Error) { add(bytes) }
 
-fn Job.batch(self, source: Header, start: Int, size: Size) -> Batch {
-  Batch { target: @target, start, size, source, poles: @to_source.poles }
-}
-
 // Returns the finished sweep, which has both the means and the covers.
 fn sweep_all(edit source: Source, batch: Batch) -> Sweep {
   proved require identical(batch.source, source.header)
@@ -128,8 +121,9 @@ fn sweep_all(edit source: Source, batch: Batch) -> Sweep {
 
   claim every contents: List<u8> {
     if succeeds and (old source).mirrors(contents) and source.has_read(contents) {
-      source.mirrors(contents)
-        and every measure: Measure { batch.gives(contents, measure, result.results(measure)) }
+      source.mirrors(contents) and every measure: Measure {
+        sweep.gives(batch, contents, measure, result.results(measure))
+      }
     }
   }
 
@@ -141,7 +135,7 @@ fn sweep_all(edit source: Source, batch: Batch) -> Sweep {
       if (old source).mirrors(contents) and source.has_read(contents) {
         source.mirrors(contents)
           and pass.stays_in_range(contents)
-          and identical(batch.swept(contents, steps), some(pass))
+          and identical(sweep.swept(batch, contents, steps), some(pass))
       }
     }
 
@@ -154,23 +148,18 @@ fn sweep_all(edit source: Source, batch: Batch) -> Sweep {
   prove every contents: List<u8> {
     if (old source).mirrors(contents) and source.has_read(contents) {
       every measure: Measure {
-        batch.gives_after(contents, sweep.Steps { count: steps }, measure, pass.results(measure))
+        sweep.gives_after(
+          batch,
+          contents,
+          sweep.Steps { count: steps },
+          measure,
+          pass.results(measure),
+        )
       }
     }
   }
 
   pass
-}
-
-// Finds `count` of the target's centers in the source, from the cell numbered `start` onward.
-fn Job.positions_in(self, source_grid: Grid, start: Int, count: Size) -> List<Position?> {
-  claim result.size == count
-  claim every offset, position in result { position == @position_of(source_grid, start + offset) }
-
-  parallel.filled_by(count, offset => {
-    cell = start + offset
-    source_grid.locate(@to_source.apply(@target.center(cell % @target.width, cell / @target.width)))
-  })
 }
 
 // A cell that's outside the source has no position, and is missing.
@@ -246,17 +235,17 @@ spec fn Job.is_piece(
   if index == 0 {
     bytes.size == 52 and Header { grid: @target, marker }.begins(bytes)
   } else {
-    first = (index - 1) * batch_size
-    size = min(batch_size, @target.width * @target.height - first)
+    start = (index - 1) * batch_size
+    size = min(batch_size, @target.width * @target.height - start)
     bytes.size == 4 * size and every contents: List<u8> {
       if source.mirrors(contents) and source.has_read(contents) {
+        batch = Batch { target: @target, to_source: @to_source, source: header, start, size }
         match recipe {
           :at_center(sampler) => every offset in 0..bytes.size / 4 {
-            position = @position_of(header.grid, first + offset)
-            bytes.le32(4 * offset) == sampler.bits_at(contents, header, position)
+            bytes.le32(4 * offset) == sampler.bits_at(contents, header, batch.position_of(offset))
           }
           :over_area(measure) => any cells: List<F32?> {
-            @batch(header, first, bytes.size / 4).gives(contents, measure, cells)
+            sweep.gives(batch, contents, measure, cells)
               and are_written(cells, marker, bytes)
               and (measure != :cover or are_shares(bytes))
           }
@@ -275,12 +264,6 @@ spec fn are_shares(bytes: [u8]) -> Bool {
   every offset in 0..bytes.size / 4 {
     bytes.le32(4 * offset) is some(bits) and 0.0 <= F32.from_bits(bits) <= 1.0
   }
-}
-
-// Where the center of a target cell is in the source. Cells are numbered row by row.
-spec fn Job.position_of(self, source_grid: Grid, cell: Int) -> Position? {
-  (column, row) = (cell % @target.width, cell / @target.width)
-  source_grid.locate(@to_source.apply(@target.center(column, row)))
 }
 
 // What the source file gives at a position. Neither the cache nor the batches come into it.

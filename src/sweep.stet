@@ -3,10 +3,9 @@
 // A sweep names the row that it needs, and is then given just that row. It never sees the cache, so
 // the budget can't change the order of its sums, and a target cell may span any number of rows.
 import parallel
-import ./footprint { Footprint, Overlap }
-import ./grid { Grid, Index, Indexes }
-import ./raster { Header }
-import ./sphere { Poles }
+import ./batch { Batch }
+import ./footprint { Overlap }
+import ./grid { Index, Indexes }
 import ./tally { Measure, Tally }
 
 part sweep_terms
@@ -14,19 +13,11 @@ part sweep_terms
 // A step has only so much work, so that a signal is noticed soon however large the cells are.
 pub data StepSize { cells: Int = 1 << 12, overlaps: Int = 1 << 18 } where 1 <= cells <= overlaps
 
-// The target's cells from the one numbered `start` onward. They're numbered row by row.
-pub data Batch { target: Grid, start: Int, size: Size, source: Header, poles: Poles }
-
-fn Batch.footprint(self, offset: Int) -> Footprint {
-  cell = @start + offset
-  Footprint(@target.bounds(cell % @target.width, cell / @target.width), @poles)
-}
-
 // Up to `limit` of a cell's overlaps in one row, after the first `skip`.
 data Window { row: Index, skip: Int, limit: Int }
 
-fn Batch.overlaps(self, offset: Int, window: Window) -> List<Overlap> {
-  @footprint(offset).overlaps(@source.grid, window.row, window.skip, window.limit)
+fn overlaps_of(batch: Batch, offset: Int, window: Window) -> List<Overlap> {
+  batch.footprint(offset).overlaps(batch.source.grid, window.row, window.skip, window.limit)
 }
 
 // `rows` are the source's rows that the cell still needs, and it has had `overlaps_done` of the
@@ -118,12 +109,12 @@ fn Progress.advanced(
   limit: Int,
 ) -> Progress {
   claim every contents: List<u8> {
-    if batch.source.has_row(contents, row, bytes) and batch.allows(contents, offset, @tally) {
-      batch.allows(contents, offset, result.tally)
+    if batch.source.has_row(contents, row, bytes) and allows(batch, contents, offset, @tally) {
+      allows(batch, contents, offset, result.tally)
     }
   }
 
-  overlaps = batch.overlaps(offset, Window { row, skip: @overlaps_done, limit })
+  overlaps = overlaps_of(batch, offset, Window { row, skip: @overlaps_done, limit })
   var tally = @tally
   for overlap in overlaps {
     tally.add(batch.source.cell_or_repeat(bytes, overlap.column), overlap.area)
@@ -143,7 +134,7 @@ pub fn Sweep.results(self, measure: Measure) -> List<F32?> {
   claim result.size == @batch.size
   claim every contents: List<u8> {
     if @stays_in_range(contents) {
-      every offset, cell in result { @batch.is_in_range(contents, offset, measure, cell) }
+      every offset, cell in result { is_in_range(@batch, contents, offset, measure, cell) }
     }
   }
 

@@ -1,12 +1,14 @@
 import ./fixtures { Few, at }
+import ./grid { Grid }
 import ./model { PoleLatitude }
+import ./raster { Header }
 import ./sphere { Point, Rotation }
 
 // The source is a globe of 12 by 6 cells.
 fn batch_of(target: Grid, pole: Point) -> Batch {
   source = Header { grid: Grid(12, 6, at(15.0, -75.0), at(30.0, 30.0)), marker: -999.0 }
   size = target.width * target.height
-  Batch { target, start: 0, size, source, poles: Rotation.to_geographic(pole).poles }
+  Batch { target, to_source: Rotation.to_geographic(pole), source, start: 0, size }
 }
 
 // Each source cell is 100 times its row plus its column. Returns the means, and the row of each
