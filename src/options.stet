@@ -2,7 +2,8 @@
 import cli
 import settings
 import ./grid { Count, Grid }
-import ./reproject { Job, Recipe, Sampler }
+import ./reproject { Job, Recipe }
+import ./sampler { Sampler }
 import ./sampling { Fallback }
 import ./sphere { Point, Rotation }
 import ./tally { Share }
