@@ -12,26 +12,31 @@ spec fn Job.is_piece(
   bytes: [u8],
 ) -> Bool {
   header = source.header
-  marker = recipe.marker(header.marker)
   if index == 0 {
-    bytes.size == 52 and Header { grid: @target, marker }.begins(bytes)
+    bytes.size == 52
+      and Header { grid: @target, marker: recipe.marker(header.marker) }.begins(bytes)
   } else {
     start = (index - 1) * batch_size
     size = min(batch_size, @target.width * @target.height - start)
     bytes.size == 4 * size and every contents: List<u8> {
       if source.mirrors(contents) and source.has_read(contents) {
         batch = Batch { target: @target, to_source: @to_source, source: header, start, size }
-        match recipe {
-          :at_center(sampler) => every offset in 0..bytes.size / 4 {
-            bytes.le32(4 * offset) == sampler.bits_at(contents, header, batch.position_of(offset))
-          }
-          :over_area(measure) => any cells: List<F32?> {
-            sweep.gives(batch, contents, measure, cells)
-              and are_written(cells, marker, bytes)
-              and (measure != :cover or are_shares(bytes))
-          }
-        }
+        recipe.gives(batch, contents, bytes)
       }
+    }
+  }
+}
+
+// Whether these bytes are a batch's cells, as a recipe works them out from a source file.
+spec fn Recipe.gives(self, batch: Batch, contents: [u8], bytes: [u8]) -> Bool {
+  match self {
+    :at_center(sampler) => every offset in 0..bytes.size / 4 {
+      bytes.le32(4 * offset) == sampler.bits_at(contents, batch.source, batch.position_of(offset))
+    }
+    :over_area(measure) => any cells: List<F32?> {
+      sweep.gives(batch, contents, measure, cells)
+        and are_written(cells, @marker(batch.source.marker), bytes)
+        and (measure != :cover or are_shares(bytes))
     }
   }
 }
