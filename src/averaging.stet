@@ -40,6 +40,7 @@ pub fn sweep_all(edit source: Source, batch: Batch) -> Sweep {
     interruption.check()
   }
 
+  // This names the count of steps that `sweep.gives` asks for.
   prove every contents: List<u8> {
     if (old source).mirrors(contents) and source.has_read(contents) {
       every measure: Measure {

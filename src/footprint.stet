@@ -9,6 +9,10 @@ const widest_touch = 2e-12
 // Rounding would swamp the area of a cell that's fewer degrees across than this, so it's widened.
 const narrowest_cell = 1e-9
 
+// Testing whether a cell misses some rows costs about as much as visiting one of them, so the last
+// few aren't worth trimming. The exact number changes no result, but may change the blocks read.
+const rows_not_worth_trimming = 16
+
 // If the pole isn't tilted, the cell is upright: its sides are the source's meridians and
 // parallels.
 type Shape = upright(Bounds) | tilted(Outline)
@@ -73,10 +77,10 @@ pub fn Footprint.rows_in(self, source: Grid) -> Indexes {
 }
 
 // A long cell may only be in a regional source's longitudes for a few of its rows. This bisects
-// from both ends, until there's too little left to be worth it.
+// from both ends to leave out the rest.
 fn Footprint.trimmed(self, rows: Indexes, source: Grid) -> Indexes {
   var first = rows.first, end = rows.end, stride = rows.size()
-  while stride > 16 {
+  while stride > rows_not_worth_trimming {
     stride = stride.ceil_div(2)
     if stride < end - first and @misses(source, first, first + stride - 1) { first += stride }
     if stride < end - first and @misses(source, end - stride, end - 1) { end -= stride }
@@ -125,7 +129,7 @@ fn Shape.bounds(self) -> Bounds {
 }
 
 fn Shape.columns_in(self, source: Grid, touch: F64) -> List<Run> {
-  if self is :tilted(outline) and outline.may_be_in_parts() {
+  if self is :tilted(outline) and outline.may_have_gap() {
     // No column is this wide, so none is on both sides of a gap, where it would count twice.
     least_gap = 2.0 * source.step.longitude
     return outline.stretches(least_gap, touch).flat_map(stretch => source.columns_in(stretch))

@@ -160,8 +160,7 @@ pub fn Grid.locate(self, point: Point) -> Position? {
   }
 
   // Every longitude meets at a pole, and the one that a rotation gives there is only noise.
-  is_pole = point.latitude.abs() >= 90.0 - sphere.tolerance
-  longitude = if is_pole { @first.longitude } else { point.longitude }
+  longitude = if point.is_on_a_pole() { @first.longitude } else { point.longitude }
   east = (longitude - @first.longitude).floor_mod(360.0)
 
   // This step saves the prover a long search.

@@ -90,11 +90,12 @@ fn Outline.in_source(self, longitudes: Interval) -> Interval {
   longitudes.map(it => @meridian + @east * it.to_degrees())
 }
 
-// Each part has a western side and an eastern one.
-pub fn Outline.may_be_in_parts(self) -> Bool { @arcs.size >= 4 }
+// Whether the outline may be in separate stretches of longitude, as it is where a long cell crosses
+// a band twice. Each stretch has an arc on its west and another on its east, so two take four.
+pub fn Outline.may_have_gap(self) -> Bool { @arcs.size >= 4 }
 
 // The source's longitudes that the outline spans, from west to east, without any empty gap that's
-// wider than `least_gap`. A long cell may cross a band twice, in places that are far apart.
+// wider than `least_gap`.
 pub fn Outline.stretches(self, least_gap: F64, touch: F64) -> List<Interval> {
   var sides = @arcs.map(arc => @in_source(arc.longitudes)), stretches = List<Interval>()
   sides.sort_by(side => side.low)
@@ -113,8 +114,8 @@ pub fn Outline.stretches(self, least_gap: F64, touch: F64) -> List<Interval> {
   stretches
 }
 
-// The part that's in a band of the source's latitudes. Its level sides add no area, and are left
-// out.
+// The outline, cut down to a band of the source's latitudes. The level sides that this gives it add
+// no area, and are left out.
 pub fn Outline.within(self, latitudes: Interval) -> Outline? {
   band = latitudes.map(it => it.to_radians())
   Outline.of(@meridian, @east, @arcs.filter_map(arc => arc.within(band)))

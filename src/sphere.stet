@@ -3,11 +3,13 @@
 import vectors { Vec3, vec3 }
 import extra/space { Mat3 }
 
-// How far, in degrees of arc, a point may be from where it began after a rotation and its inverse.
-pub const tolerance = 1e-9
-
 // Both are in degrees.
 pub data Point { longitude: F64, latitude: F64 }
+
+// Rounding can leave a point that's rotated onto a pole up to this many degrees from it.
+const pole_radius = 1e-9
+
+pub fn Point.is_on_a_pole(self) -> Bool { @latitude.abs() >= 90.0 - pole_radius }
 
 fn Point.unit_vector(self) -> Vec3<F64> {
   east = space.direction_from_degrees(@longitude)
@@ -16,7 +18,8 @@ fn Point.unit_vector(self) -> Vec3<F64> {
 }
 
 fn point_toward(vector: Vec3<F64>) -> Point {
-  // The arcsine of z would lose half of its digits near a pole, and so miss the tolerance.
+  // The arcsine of z would lose half of its digits near a pole, and a round trip would then miss
+  // its limit of 1e-9 degrees.
   latitude = vector.z.atan2(vector.xy().length())
   Point { longitude: vector.y.atan2(vector.x).to_degrees(), latitude: latitude.to_degrees() }
 }
@@ -114,7 +117,8 @@ pub fn Rotation.apply(self, point: Point) -> Point {
 }
 
 // Rounding in the two matrix products moves a direction by at most 1e-12 along each axis. That's
-// under 1e-10 degrees, which leaves most of the tolerance for converting to and from angles.
+// under 1e-10 degrees, which leaves most of a round trip's limit of 1e-9 for converting to and from
+// angles.
 pub proof fn inverse_undoes_rotation(rotation: Rotation, vector: Vec3<F64>) {
   require is_within(vector, 1.001)
 

@@ -49,6 +49,9 @@ spec fn is_in_range(
   }
 }
 
+// `swept` calls the real sweep through these two. A sweep isn't proved never to panic, so a spec
+// function can't take one straight from its code. But if an ordinary function's result is optional,
+// a proof reads a call that doesn't return as none (`stet doc PROVE-MORE.cache`).
 fn begun(batch: Batch) -> Sweep? { Sweep(batch) }
 
 fn stepped(sweep: Sweep, bytes: [u8]) -> Sweep? {
@@ -65,6 +68,8 @@ pub spec fn swept(batch: Batch, contents: [u8], steps: Int) -> Sweep? {
   stepped(before, try batch.source.row_in(contents, try before.needed_row()))
 }
 
+// To prove `any steps`, the prover has to find the right value. It doesn't among all the Ints in
+// `sweep_all`, but it does when the count has a type of its own, which that function then names.
 pub spec data Steps { count: Int }
 
 // Whether these are the batch's results for a source file.
