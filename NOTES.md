@@ -48,14 +48,14 @@
 
 ### Averaging
 - A target cell is everything within half a step of its center, cut off at the poles. Each place in
-  the source counts for the cell that `--method nearest` needs there. So a seam is shared equally,
-  and a repeated column only counts up to 360 degrees from the first.
+  the source counts for the cell that `--method nearest` needs there. So a global source's last and
+  first columns share the gap between them equally, and a repeated column only counts up to 360
+  degrees from the first.
 - Cells that merely touch don't overlap, and a target cell inside one source cell is a copy of it.
 - Cells under 1e-6 degrees of arc across are accepted, but rules 5 and 6 may not hold for them.
 
 ### Values and options
 - A blend or a mean that happens to equal the marker is moved up to the next float.
-- Values are treated as scalars. The components of a wind aren't turned to the new axes.
 - An option that the method doesn't have is refused, even if it names the default.
 
 ### Reading
@@ -71,7 +71,6 @@
   after the cover's is in place can leave it beside the old TARGET. A pipe keeps whatever was
   written before a failure, and if it can't be written to the end, the other output's file isn't
   replaced.
-- The two outputs are written side by side, so if both are pipes, each needs its own reader.
 - A run with `--cover` has TARGET's file to itself, by any name and from start to end. If another
   run is writing that file too, even without `--cover`, the later one says that it's busy, exits
   with 1 and changes neither file. Of two runs without `--cover`, the last to end wins.
